@@ -1,0 +1,93 @@
+// Escapes and quotes. They're resolved here, once, before anything looks for a separator, so no
+// later step can mistake an escaped comma for the end of a component.
+import unicode
+
+// One byte of a name. Only a bare one can be syntax, and an escaped one is always data.
+pub type Symbol = bare(u8) | escaped(u8)
+
+// `bad_escape` holds the text from the backslash on.
+pub type Error = bad_escape(List<u8>) | unclosed_quote
+
+pub fn Symbol.byte(self) -> u8 {
+  match self {
+    :bare(byte) | :escaped(byte) => byte
+  }
+}
+
+// The characters that may follow a backslash: those of RFC 4514, and the slash of a path.
+fn is_special(byte: u8) -> Bool {
+  byte is ' ' | '"' | '#' | '+' | ',' | '/' | ';' | '<' | '=' | '>' | '\\'
+}
+
+// Reads the escape that `text` starts with, and returns its byte and how much text it took.
+fn read_escape(text: [u8]) -> (u8, Size)? {
+  first = try text.get(1)
+  if is_special(first) { return (first, 2) }
+  high = try first.to_digit(16)
+  low = try text.get(2)?.to_digit(16)
+  (u8(high * 16 + low), 3)
+}
+
+// What's between double quotes counts as escaped. The quotes themselves stay, as bare symbols, so
+// that the caller can check that they surround a whole value.
+pub fn read(text: [u8]) -> List<Symbol> {
+  var symbols = List<Symbol>(), at = 0, is_quoted = false
+  while at < text.size {
+    byte = text[at]
+    if byte == '\\' {
+      (escaped, size) = read_escape(text[at..]) else fail Error.bad_escape(text[at..])
+      symbols.push(:escaped(escaped))
+      at += size
+    } else {
+      if byte == '"' { is_quoted = not is_quoted }
+      symbols.push(if is_quoted and byte != '"' { :escaped(byte) } else { :bare(byte) })
+      at += 1
+    }
+  }
+
+  if is_quoted { fail Error.unclosed_quote }
+
+  symbols
+}
+
+fn hex_digit(number: Int) -> u8 {
+  require 0 <= number < 16
+
+  u8(if number < 10 { '0' + number } else { 'A' + number - 10 })
+}
+
+// A space is written in hex, since mail and editors drop the end of `\ ` when it ends a line.
+fn Symbol.spelling(self) -> List<u8> {
+  match self {
+    :bare(byte) => [byte]
+    :escaped(byte) if is_special(byte) and byte != ' ' => ['\\', byte]
+    :escaped(byte) => ['\\', hex_digit(byte / 16), hex_digit(byte % 16)]
+  }
+}
+
+pub fn write(symbols: [Symbol]) -> List<u8> { symbols.flat_map(symbol => symbol.spelling()) }
+
+// Returns true for a character that a terminal would act on, or that a reader would overlook or
+// take for a plain space.
+fn is_hidden(c: Char) -> Bool {
+  if c is ' '..='~' { return false }
+  c.is_unsafe_to_print() or c.is_space() or unicode.is_default_ignorable(c)
+}
+
+// Returns true if the byte at `at` belongs to a hidden character, or to no valid one.
+pub fn is_hidden_at(text: [u8], at: Int) -> Bool {
+  for start in reverse max(at - 3, 0)..at + 1 {
+    if text.decode_char(start) is some((c, size)) { return start + size <= at or is_hidden(c) }
+  }
+
+  true
+}
+
+// Returns text from outside as it was written, but with hex escapes for whatever is hidden.
+pub fn visible(text: [u8]) -> Text {
+  symbols = List<Symbol>.filled_by(text.size, at => {
+    if is_hidden_at(text, at) { :escaped(text[at]) } else { :bare(text[at]) }
+  })
+
+  write(symbols).into_text() else panic("bytes that aren't UTF-8 are escaped")
+}
