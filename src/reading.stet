@@ -1,0 +1,102 @@
+// Reads a distinguished name as RFC 4514 gives it. It also accepts the spaces around separators
+// and the quoted values of RFC 1779, which Windows tools still print.
+import codec
+import ./names { Attribute, Component, Encoding, Name, Part, Value }
+import ./symbols { Symbol }
+
+pub table Mistake | message: Str {
+  empty_name      | "the name is empty"
+  empty_part      | "a separator has nothing on one side of it"
+  bad_escape      | "a backslash needs a special character or two hex digits after it"
+  unclosed_quote  | "a double quote is never closed"
+  no_equals       | "expected ATTRIBUTE=VALUE (a separator inside a value needs a backslash)"
+  bad_attribute   | "an attribute has to be a word such as CN, or a number such as 2.5.4.3"
+  stray_quote     | "a double quote inside a value needs a backslash"
+  needs_escape    | "a ; < or > inside a value needs a backslash, and a NUL is written \\00"
+  bad_encoding    | "a value that starts with # has to be pairs of hex digits, or start with \\#"
+  not_utf8        | "the value isn't UTF-8"
+}
+
+// `place` is the text where the mistake is, or empty. It's safe to print.
+pub data Error { mistake: Mistake, place: Text = "" }
+
+pub fn Error.describe(self) -> Text {
+  if @place.is_empty() { @mistake.message } else { "at '{@place}': {@mistake.message}" }
+}
+
+pub fn read_name(text: [u8]) -> Name {
+  written = symbols.read(text) catch e {
+    fail match e {
+      :bad_escape(rest) => Error { mistake: :bad_escape, place: symbols.visible(rest) }
+      :unclosed_quote => Error { mistake: :unclosed_quote }
+    }
+  }
+
+  if trim(written).is_empty() { fail Error { mistake: :empty_name } }
+
+  split(written, ',').map(read_component).reversed()
+}
+
+fn read_component(written: [Symbol]) -> Component {
+  split(written, '+').map(part => read_part(part) catch mistake {
+    fail Error { mistake, place: symbols.visible(symbols.write(trim(part))) }
+  })
+}
+
+fn read_part(written: [Symbol]) -> Part {
+  equals = written.find(:bare('=')) else {
+    fail if trim(written).is_empty() { Mistake.empty_part } else { Mistake.no_equals }
+  }
+
+  attribute = read_attribute(trim(written[..equals])) else fail Mistake.bad_attribute
+  Part { attribute, value: read_value(trim(written[equals + 1..])) }
+}
+
+fn read_attribute(written: [Symbol]) -> Attribute? {
+  bytes = try bare_bytes(written)
+  Attribute.of(try bytes.into_text())
+}
+
+fn read_value(written: [Symbol]) -> Value {
+  if written is [:bare('#'), ..] {
+    return :encoded(read_encoding(written[1..]) else fail Mistake.bad_encoding)
+  }
+
+  content = unquote(written)
+  if content.has(:bare('"')) { fail Mistake.stray_quote }
+  if content.any(symbol => symbol is :bare(';' | '<' | '>' | 0)) { fail Mistake.needs_escape }
+
+  :text(content.map(symbol => symbol.byte()).into_text() else fail Mistake.not_utf8)
+}
+
+fn read_encoding(written: [Symbol]) -> Encoding? {
+  digits = try bare_bytes(written)
+  Encoding.of(try codec.from_hex(digits))
+}
+
+// Returns none if any of them is escaped.
+fn bare_bytes(written: [Symbol]) -> List<u8>? {
+  if written.all(symbol => symbol is :bare(_)) {
+    written.map(symbol => symbol.byte())
+  } else {
+    none
+  }
+}
+
+fn split(written: [Symbol], separator: u8) -> List<[Symbol]> {
+  written.split_where(symbol => symbol == :bare(separator))
+}
+
+// Drops the bare spaces at both ends. An escaped space is part of the value.
+fn trim(written: [Symbol]) -> [Symbol] {
+  var start = 0, end = written.size
+  while start < end and written[start] == :bare(' ') { start += 1 }
+  while start < end and written[end - 1] == :bare(' ') { end -= 1 }
+  written[start..end]
+}
+
+fn unquote(written: [Symbol]) -> [Symbol] {
+  last = written.size - 1
+  is_quoted = last > 0 and written[0] == :bare('"') and written[last] == :bare('"')
+  if is_quoted { written[1..last] } else { written }
+}

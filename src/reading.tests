@@ -1,0 +1,61 @@
+fn part(attribute: Attribute, value: Str) -> Part { Part { attribute, value: :text(value) } }
+
+fn value_of(written: Str) -> Value { read_name("CN={written}")[0][0].value }
+
+fn mistake_in(text: [u8]) -> Mistake? {
+  _ = read_name(text) catch e { return e.mistake }
+  none
+}
+
+test "the spec's example has four levels" {
+  expect read_name(`CN=Doe\, Pat,OU=Sales,DC=example,DC=com`) == [
+    [part("DC", "com")],
+    [part("DC", "example")],
+    [part("OU", "Sales")],
+    [part("CN", "Doe, Pat")],
+  ]
+}
+
+test "the examples of RFC 4514" {
+  expect read_name("OU=Sales+CN=J.  Smith,DC=net")
+    == [[part("DC", "net")], [part("OU", "Sales"), part("CN", "J.  Smith")]]
+  expect value_of(`James \"Jim\" Smith\, III`) == :text(`James "Jim" Smith, III`)
+  expect value_of(`Before\0dAfter`) == :text("Before\rAfter")
+  expect value_of(`Lu\C4\8Di\C4\87`) == :text("Lučić")
+  expect read_name("1.3.6.1.4.1.1466.0=#04024869")
+    == [[Part { attribute: "1.3.6.1.4.1.1466.0", value: :encoded([4, 2, 'H', 'i']) }]]
+}
+
+test "a comma is a level only if it's bare" {
+  expect value_of(each(`a\,OU=b`, `a\2COU\=b`, `"a,OU=b"`)) == :text("a,OU=b")
+  expect read_name(`CN=a\\,OU=b`) == [[part("OU", "b")], [part("CN", `a\`)]]
+  expect value_of(`a\\\,OU=b`) == :text(`a\,OU=b`)
+}
+
+test "only escaped or quoted spaces count at the ends of a value" {
+  expect read_name(" CN = a b + L = c , OU = d ") == read_name("CN=a b+L=c,OU=d")
+  expect value_of(each(` \ a\  `, `\20a\20`, ` " a " `)) == :text(" a ")
+  expect value_of(`a\\ `) == :text(`a\`)
+  expect value_of(each("", " ", `""`)) == :text("")
+}
+
+expect value_of(each(`\#1`, `"#1"`)) == :text("#1")
+expect value_of("a#=/b") == :text("a#=/b")
+expect read_name("OID.2.5.4.3=a+x-1=b") == [[part("OID.2.5.4.3", "a"), part("x-1", "b")]]
+
+expect mistake_in(each("", "  ")) == :empty_name
+expect mistake_in(each("CN=a,", ",CN=a", "CN=a, ,OU=b", "CN=a+")) == :empty_part
+expect mistake_in(each(`CN=a\`, `CN=CORP\pat`)) == :bad_escape
+expect mistake_in(`CN="a,OU=b`) == :unclosed_quote
+expect mistake_in(each("Pat", "CN=A+B", `CN\=a`, `"CN=a"`)) == :no_equals
+
+expect mistake_in(each("=a", "C N=a", `\43N=a`, "3=a", "2..5=a", "2.05=a", "a.b=c"))
+  == :bad_attribute
+
+expect mistake_in(each(`CN=a"b"`, `CN="a"b`, `CN="a" "b"`, `CN=5",OU=3"`)) == :stray_quote
+expect mistake_in(each("CN=a;OU=b", "CN=<a", "CN=a>", "CN=\u{0}")) == :needs_escape
+expect mistake_in(each("CN=#", "CN=#1", "CN=#zz", "CN=#04 02", `CN=#\30\30`)) == :bad_encoding
+expect mistake_in(`CN=\FF`) == :not_utf8
+expect mistake_in(['C', 'N', '=', 0xe9]) == :not_utf8
+
+expect read_name("CN=Doe, Pat,OU=Sales") fails Error { mistake: :no_equals, place: "Pat" }
