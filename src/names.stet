@@ -33,3 +33,18 @@ fn is_number(text: Str) -> Bool {
 pub fn without_oid_prefix(attribute: Str) -> Str {
   attribute.strip_prefix("OID.") else attribute.trim_prefix("oid.")
 }
+
+// The two ways to write a name: `CN=Pat,DC=com` and `/DC=com/CN=Pat`.
+pub table Notation | separator: u8 {
+  distinguished    | ','
+  path             | '/'
+}
+
+// Returns true for a byte that can't stand bare anywhere in a value.
+pub fn Notation.reserves(self, byte: u8) -> Bool {
+  match byte {
+    '\\' | '"' | '+' | 0 => true
+    ';' | '<' | '>' => self is :distinguished
+    else => byte == @separator
+  }
+}

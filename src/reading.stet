@@ -1,11 +1,13 @@
 // Reads a distinguished name as RFC 4514 gives it. It also accepts the spaces around separators
-// and the quoted values of RFC 1779, which Windows tools still print.
+// and the quoted values of RFC 1779, which Windows tools still print. A path has the same parts and
+// escapes, but starts at the outermost container and has a slash before each component.
 import codec
-import ./names { Attribute, Component, Encoding, Name, Part, Value }
+import ./names { Attribute, Component, Encoding, Name, Notation, Part, Value }
 import ./symbols { Symbol }
 
 pub table Mistake | message: Str {
   empty_name      | "the name is empty"
+  not_a_path      | "a path has to start with a slash"
   empty_part      | "a separator has nothing on one side of it"
   bad_escape      | "a backslash needs a special character or two hex digits after it"
   unclosed_quote  | "a double quote is never closed"
@@ -24,32 +26,51 @@ pub fn Error.describe(self) -> Text {
   if @place.is_empty() { @mistake.message } else { "at '{@place}': {@mistake.message}" }
 }
 
+// Reads either notation. No attribute starts with a slash, so they can't be confused.
 pub fn read_name(text: [u8]) -> Name {
-  written = symbols.read(text) catch e {
+  written = trim(read_symbols(text))
+  if written.is_empty() { fail Error { mistake: :empty_name } }
+
+  if written[0] == :bare('/') {
+    read_components(written[1..], :path)
+  } else {
+    read_components(written, :distinguished).reversed()
+  }
+}
+
+// Reads only a path. Without its first slash, `DC=com/DC=example` would be one component of a name.
+pub fn read_path(text: [u8]) -> Name {
+  if not text.trim_start().starts_with("/") { fail Error { mistake: :not_a_path } }
+
+  read_name(text)
+}
+
+fn read_symbols(text: [u8]) -> List<Symbol> {
+  symbols.read(text) catch e {
     fail match e {
       :bad_escape(rest) => Error { mistake: :bad_escape, place: symbols.visible(rest) }
       :unclosed_quote => Error { mistake: :unclosed_quote }
     }
   }
-
-  if trim(written).is_empty() { fail Error { mistake: :empty_name } }
-
-  split(written, ',').map(read_component).reversed()
 }
 
-fn read_component(written: [Symbol]) -> Component {
-  split(written, '+').map(part => read_part(part) catch mistake {
+fn read_components(written: [Symbol], notation: Notation) -> List<Component> {
+  split(written, notation.separator).map(component => read_component(component, notation))
+}
+
+fn read_component(written: [Symbol], notation: Notation) -> Component {
+  split(written, '+').map(part => read_part(part, notation) catch mistake {
     fail Error { mistake, place: symbols.visible(symbols.write(trim(part))) }
   })
 }
 
-fn read_part(written: [Symbol]) -> Part {
+fn read_part(written: [Symbol], notation: Notation) -> Part {
   equals = written.find(:bare('=')) else {
     fail if trim(written).is_empty() { Mistake.empty_part } else { Mistake.no_equals }
   }
 
   attribute = read_attribute(trim(written[..equals])) else fail Mistake.bad_attribute
-  Part { attribute, value: read_value(trim(written[equals + 1..])) }
+  Part { attribute, value: read_value(trim(written[equals + 1..]), notation) }
 }
 
 fn read_attribute(written: [Symbol]) -> Attribute? {
@@ -57,14 +78,16 @@ fn read_attribute(written: [Symbol]) -> Attribute? {
   Attribute.of(try bytes.into_text())
 }
 
-fn read_value(written: [Symbol]) -> Value {
+fn read_value(written: [Symbol], notation: Notation) -> Value {
   if written is [:bare('#'), ..] {
     return :encoded(read_encoding(written[1..]) else fail Mistake.bad_encoding)
   }
 
   content = unquote(written)
   if content.has(:bare('"')) { fail Mistake.stray_quote }
-  if content.any(symbol => symbol is :bare(';' | '<' | '>' | 0)) { fail Mistake.needs_escape }
+  if content.any(symbol => symbol is :bare(byte) and notation.reserves(byte)) {
+    fail Mistake.needs_escape
+  }
 
   :text(content.map(symbol => symbol.byte()).into_text() else fail Mistake.not_utf8)
 }

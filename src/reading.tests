@@ -59,3 +59,12 @@ expect mistake_in(`CN=\FF`) == :not_utf8
 expect mistake_in(['C', 'N', '=', 0xe9]) == :not_utf8
 
 expect read_name("CN=Doe, Pat,OU=Sales") fails Error { mistake: :no_equals, place: "Pat" }
+
+test "a path starts at the outermost container, and only a bare slash is a level" {
+  expect read_path(each(`/OU=A\/B/CN=Doe, Pat <x>;`, ` / OU = "A/B" / CN=Doe\, Pat <x>; `))
+    == [[part("OU", "A/B")], [part("CN", "Doe, Pat <x>;")]]
+}
+
+expect read_path(each("DC=com/DC=example", "")) fails Error { mistake: :not_a_path, .. }
+expect mistake_in(each("/", "/DC=com/", "//DC=com")) == :empty_part
+expect mistake_in("/OU=A/B") == :no_equals

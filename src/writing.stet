@@ -1,33 +1,39 @@
-// Writes a name as RFC 4514 gives it. Attributes, values and the order of parts stay as they are.
+// Writes a name as RFC 4514 gives it, or as a path. Attributes, values and the order of parts stay
+// as they are.
 import codec
-import ./names { Component, Name, Part, Value }
+import ./names { Component, Name, Notation, Part, Value }
 import ./symbols { Symbol }
 
-pub fn write_name(name: Name) -> Text { to_text(join(name.reversed().map(component_symbols), ',')) }
+pub fn write_name(name: Name) -> Text { to_text(join_components(name.reversed(), :distinguished)) }
 
-fn component_symbols(component: Component) -> List<Symbol> {
-  join(component.map(part_symbols), '+')
+pub fn write_path(name: Name) -> Text { to_text([:bare('/')] + join_components(name, :path)) }
+
+fn join_components(components: [Component], notation: Notation) -> List<Symbol> {
+  join(components.map(component => component_symbols(component, notation)), notation.separator)
 }
 
-fn part_symbols(part: Part) -> List<Symbol> {
-  bare(part.attribute) + [:bare('=')] + value_symbols(part.value)
+fn component_symbols(component: Component, notation: Notation) -> List<Symbol> {
+  join(component.map(part => part_symbols(part, notation)), '+')
 }
 
-fn value_symbols(value: Value) -> List<Symbol> {
+fn part_symbols(part: Part, notation: Notation) -> List<Symbol> {
+  bare(part.attribute) + [:bare('=')] + value_symbols(part.value, notation)
+}
+
+fn value_symbols(value: Value, notation: Notation) -> List<Symbol> {
   match value {
     :encoded(bytes) => [:bare('#')] + bare(codec.hex(bytes))
     :text(text) => List<Symbol>.filled_by(text.size, at => {
-      if needs_escape(text, at) { :escaped(text[at]) } else { :bare(text[at]) }
+      if needs_escape(text, at, notation) { :escaped(text[at]) } else { :bare(text[at]) }
     })
   }
 }
 
-fn needs_escape(value: [u8], at: Int) -> Bool {
+fn needs_escape(value: [u8], at: Int, notation: Notation) -> Bool {
   match value[at] {
-    '\\' | '"' | '+' | ',' | ';' | '<' | '>' | 0 => true
     '#' => at == 0
     ' ' => at == 0 or at == value.size - 1
-    else => symbols.is_hidden_at(value, at)
+    byte => notation.reserves(byte) or symbols.is_hidden_at(value, at)
   }
 }
 

@@ -8,18 +8,24 @@ expect rewritten(`CN=\#\#\=\/,OU="  a  "`) == `CN=\##=/,OU=\20 a \20`
 expect rewritten(`CN=Lu\C4\8Di\C4\87\0a\c2\a0`) == `CN=Lučić\0A\C2\A0`
 expect rewritten("2.5.4.3=#0C014A,OU=") == "2.5.4.3=#0c014a,OU="
 
+expect write_path(read_name(`CN=Doe\, Pat,OU=Sales,DC=example,DC=com`))
+  == "/DC=com/DC=example/OU=Sales/CN=Doe, Pat"
+
+expect write_path(read_name(`CN=A/B \<x\>+L=\+\\,OU=\#1\ `)) == `/OU=\#1\20/CN=A\/B <x>+L=\+\\`
+
 fn expect_round_trip(values: [[Value]]) {
   components = values.filter_map(level => {
     Component.of(level.map(value => Part { attribute: "CN", value }))
   })
 
   name = Name.of(components) else return
-  written = write_name(name)
-  expect read_name(written) == name
-  for c in written.chars { expect not c.is_unsafe_to_print() }
+  for written in [write_name(name), write_path(name)] {
+    expect read_name(written) == name
+    for c in written.chars { expect not c.is_unsafe_to_print() }
+  }
 }
 
-test "a written name reads back, and is safe to print" (values: List<List<Value>>) {
+test "a written name or path reads back, and is safe to print" (values: List<List<Value>>) {
   expect_round_trip(values.map(level => level[..]))
 }
 
