@@ -2,6 +2,8 @@
 import cli
 import io
 import system
+import ./matching
+import ./names { Name }
 import ./reading
 import ./symbols
 import ./writing
@@ -9,8 +11,10 @@ import ./writing
 // Untangles directory names, such as 'CN=Doe\, Pat,OU=Sales,DC=example,DC=com'.
 // A name may also be given as a path, such as '/DC=com/DC=example/OU=Sales/CN=Doe, Pat'.
 type Command =
-  | to_path(names: List<Text>)  // convert names, or the lines of standard input, to paths
-  | to_name(paths: List<Text>)  // convert paths, or the lines of standard input, to names
+  | to_path(names: List<Text>)          // convert names, or the lines of standard input, to paths
+  | to_name(paths: List<Text>)          // convert paths, or the lines of standard input, to names
+  | same(first: Text, second: Text)     // say whether two names mean the same entry (exit 1 if not)
+  | under(name: Text, container: Text)  // say whether an entry lies under another (exit 1 if not)
 
 Command is cli.Cli
 
@@ -19,6 +23,7 @@ data Answer { output: Text, exit_code: u8 = 0 }
 // The input can't be used, so nothing is printed but the message.
 data Refusal { message: Text }
 
+const exit_no: u8 = 1
 const exit_refused: u8 = 2
 const exit_output_lost: u8 = 3
 
@@ -30,6 +35,8 @@ fn read_argument<T: Owned>(argument: Str, read: fn([u8]) -> T fails reading.Erro
     fail Refusal { message: "'{symbols.visible(text)}': {e.describe()}" }
   }
 }
+
+fn name_argument(argument: Str) -> Name { read_argument(argument, reading.read_name) }
 
 // Passes on each line that isn't blank, with its number. It reports every line that `handle`
 // refuses and then fails, since an answer that left one out could be wrong.
@@ -61,10 +68,22 @@ fn convert_each(arguments: [Text], convert: fn([u8]) -> Text fails reading.Error
   Answer { output }
 }
 
+fn verdict(is_true: Bool, word: Str) -> Answer {
+  if is_true {
+    Answer { output: "{word}\n" }
+  } else {
+    Answer { output: "not {word}\n", exit_code: exit_no }
+  }
+}
+
 fn run(command: Command) -> Answer {
   match command {
     :to_path(names) => convert_each(names, text => writing.write_path(reading.read_name(text)))
     :to_name(paths) => convert_each(paths, text => writing.write_name(reading.read_path(text)))
+    :same(first, second) =>
+      verdict(matching.is_same(name_argument(first), name_argument(second)), "the same")
+    :under(name, container) =>
+      verdict(matching.is_under(name_argument(name), name_argument(container)), "under")
   }
 }
 

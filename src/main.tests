@@ -48,6 +48,16 @@ test "every bad line is reported, safely, and there's no answer" with scenarios 
   })
 }
 
+test "same and under answer by their exit codes too" with scenarios {
+  with_tool(() => {
+    expect untangle(["same", pat, pat_path]) == prints(["the same"])
+    expect untangle(["same", pat, "DC=com"]) == prints(["not the same"], 1)
+    expect untangle(["under", pat, "dc=COM"]) == prints(["under"])
+    expect untangle(["under", "DC=com", pat]) == prints(["not under"], 1)
+    expect untangle(["under", pat, ""]) == refuses(["'': the name is empty"])
+  })
+}
+
 test "help and a wrong command" with scenarios {
   with_tool(() => {
     expect untangle(["--help"]).stdout.contains("to-path")

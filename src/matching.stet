@@ -1,0 +1,77 @@
+// Decides which differently written names mean the same entry, and which lie under another.
+import codec
+import unicode
+import ./names { Attribute, Component, Name, Part, Value }
+
+// Two components name the same level exactly when their keys are equal.
+pub type Key = List<Text>
+
+// The keys of a name's components. Two names mean the same entry exactly when these are equal.
+pub fn identity(name: Name) -> List<Key> { name.map(key) }
+
+pub fn is_same(first: Name, second: Name) -> Bool { identity(first) == identity(second) }
+
+// Returns true if `name` is the container itself, or lies under it at any depth.
+pub fn is_within(name: Name, container: Name) -> Bool {
+  name.size >= container.size and name[..container.size].map(key) == identity(container)
+}
+
+// An entry doesn't lie under itself.
+pub fn is_under(name: Name, container: Name) -> Bool {
+  name.size > container.size and is_within(name, container)
+}
+
+// A component is a set of parts, so neither their order nor a repeat matters.
+pub fn key(component: Component) -> Key {
+  var keys = component.map(part_key)
+  keys.sort()
+  keys.dedup()
+  keys
+}
+
+// An attribute has no = or #, so the key can't be taken apart in two ways.
+fn part_key(part: Part) -> Text { attribute_key(part.attribute) + value_key(part.value) }
+
+fn attribute_key(attribute: Attribute) -> Text {
+  spelling = names.without_oid_prefix(attribute).lower_ascii()
+  short_name(spelling) else spelling
+}
+
+// The other names of the attributes that RFC 4514 lists, and of those common in certificates.
+table short_name(spelling: Str) -> Str? {
+  "commonname" or "2.5.4.3"                 => "cn"
+  "surname" or "2.5.4.4"                    => "sn"
+  "2.5.4.5"                                 => "serialnumber"
+  "countryname" or "2.5.4.6"                => "c"
+  "localityname" or "2.5.4.7"               => "l"
+  "stateorprovincename" or "s" or "2.5.4.8" => "st"
+  "streetaddress" or "2.5.4.9"              => "street"
+  "organizationname" or "2.5.4.10"          => "o"
+  "organizationalunitname" or "2.5.4.11"    => "ou"
+  "gn" or "2.5.4.42"                        => "givenname"
+  "userid" or "0.9.2342.19200300.100.1.1"   => "uid"
+  "domaincomponent" or "0.9.2342.19200300.100.1.25" => "dc"
+  "e" or "email" or "1.2.840.113549.1.9.1"  => "emailaddress"
+  else                                      => none
+}
+
+fn value_key(value: Value) -> Text {
+  match value {
+    :text(text) => "={fold(text)}"
+    :encoded(bytes) => "#{codec.hex(bytes)}"
+  }
+}
+
+// Prepares text as RFC 4518 does for a match that ignores case. The nested calls are Unicode's
+// compatibility caseless match, in which each step can expose more for the next.
+fn fold(text: Str) -> Text {
+  kept = Text.from_chars(text.char_list().filter(c => not is_ignored(c)))
+  folded = unicode.nfkd(unicode.fold_full(unicode.nfkd(unicode.fold_full(unicode.nfd(kept)))))
+  unicode.words(folded).join(" ")
+}
+
+// A tab or a line break is a control character too, but it counts as a space.
+fn is_ignored(c: Char) -> Bool {
+  not c.is_space()
+    and (unicode.category(c) is :control | :format or unicode.is_default_ignorable(c))
+}

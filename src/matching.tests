@@ -1,0 +1,64 @@
+import ./reading { read_name }
+
+fn same(first: Str, second: Str) -> Bool { is_same(read_name(first), read_name(second)) }
+
+fn under(name: Str, container: Str) -> Bool { is_under(read_name(name), read_name(container)) }
+
+test "escapes, case, spaces and an attribute's other names don't matter" {
+  expect same(
+    `CN=Doe\, Pat,OU=Sales`,
+    each(
+      `cn = "DOE,   PAT" , ou = sales`,
+      `commonName=\20Doe\2c\09Pat\20,organizationalUnitName=Sales`,
+      `2.5.4.3=Doe\, Pat,OID.2.5.4.11=Sales`,
+      "/OU=Sales/CN=Doe,\u{a0}P\u{200b}at",
+    ),
+  )
+}
+
+expect same("CN=Zoë", each("CN=ZOË", "CN=Zoe\u{308}", `CN=Zo\C3\AB`, "CN=Ｚoë"))
+expect same("L=Straße", "L=STRASSE")
+
+expect not same(
+  "CN=Zoe Doe,OU=a",
+  each(
+    "CN=Zoë Doe,OU=a",
+    "CN=ZoeDoe,OU=a",
+    "UID=Zoe Doe,OU=a",
+    "OU=a,CN=Zoe Doe",
+    "CN=Zoe Doe+OU=a",
+    `CN=Zoe Doe\,OU=a`,
+    "CN=Zoe Doe",
+    "OU=a",
+  ),
+)
+
+expect same(
+  "CN=a+UID=b+CN=c",
+  each("UID=b+CN=c+CN=a", "userid=B+cn=A+CN=C", "CN=c+CN=a+UID=b+CN=A"),
+)
+
+expect not same("CN=a+UID=b", each("CN=b+UID=a", "CN=a", `CN=a\+UID=b`))
+
+// An encoded value isn't the text of its digits.
+expect same("CN=#04014A", "cn=#04014a")
+expect not same("CN=#04014A", each(`CN=\#04014A`, "CN=04014A", "CN=#04016A"))
+
+expect under(`CN=Doe\, Pat,ou=SALES,DC=com`, each("OU=Sales,DC=com", "DC=com"))
+expect under(`CN=a\\,OU=Sales`, "OU=Sales")
+expect under("CN=a,L=x+OU=Sales", "OU=Sales+L=x")
+
+test "ending with the same text doesn't put an entry under a container" {
+  name = each(
+    `CN=a\,OU=Sales,DC=com`,
+    `CN=b,CN=a\2COU=Sales,DC=com`,
+    `CN="a,OU=Sales",DC=com`,
+    "CN=b,CN=a+OU=Sales,DC=com",
+    "CN=a,XOU=Sales,DC=com",
+    "CN=a,OU=Sales,DC=com,DC=org",
+    "OU=Sales,DC=com",
+    "DC=com",
+  )
+
+  expect not under(name, "OU=Sales,DC=com")
+}
