@@ -1,6 +1,7 @@
 // Decides which differently written names mean the same entry, and which lie under another.
 import codec
 import unicode
+import ./ber
 import ./names { Attribute, Component, Name, Part, Value }
 
 // Two components name the same level exactly when their keys are equal.
@@ -58,6 +59,7 @@ table short_name(spelling: Str) -> Str? {
 fn value_key(value: Value) -> Text {
   match value {
     :text(text) => "={fold(text)}"
+    :encoded(bytes) if ber.text_in(bytes) is some(text) => "={fold(text)}"
     :encoded(bytes) => "#{codec.hex(bytes)}"
   }
 }

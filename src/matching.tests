@@ -40,6 +40,8 @@ expect same(
 
 expect not same("CN=a+UID=b", each("CN=b+UID=a", "CN=a", `CN=a\+UID=b`))
 
+expect same("CN=pat", each("CN=#0C03506174", "2.5.4.3=#1303504154"))
+
 // An encoded value isn't the text of its digits.
 expect same("CN=#04014A", "cn=#04014a")
 expect not same("CN=#04014A", each(`CN=\#04014A`, "CN=04014A", "CN=#04016A"))
