@@ -2,6 +2,7 @@
 import cli
 import io
 import system
+import ./explaining
 import ./matching
 import ./names { Name }
 import ./reading
@@ -11,6 +12,7 @@ import ./writing
 // Untangles directory names, such as 'CN=Doe\, Pat,OU=Sales,DC=example,DC=com'.
 // A name may also be given as a path, such as '/DC=com/DC=example/OU=Sales/CN=Doe, Pat'.
 type Command =
+  | explain(name: Text)                 // decode a name's escapes, and list its components
   | to_path(names: List<Text>)          // convert names, or the lines of standard input, to paths
   | to_name(paths: List<Text>)          // convert paths, or the lines of standard input, to names
   | same(first: Text, second: Text)     // say whether two names mean the same entry (exit 1 if not)
@@ -78,6 +80,7 @@ fn verdict(is_true: Bool, word: Str) -> Answer {
 
 fn run(command: Command) -> Answer {
   match command {
+    :explain(name) => Answer { output: explaining.explain(name_argument(name)) }
     :to_path(names) => convert_each(names, text => writing.write_path(reading.read_name(text)))
     :to_name(paths) => convert_each(paths, text => writing.write_name(reading.read_path(text)))
     :same(first, second) =>

@@ -48,6 +48,18 @@ test "every bad line is reported, safely, and there's no answer" with scenarios 
   })
 }
 
+test "explain lists each level and each of its parts" with scenarios {
+  with_tool(() => {
+    expect untangle(["explain", `CN=Doe\2c Pat + UID=pd, OU=Sales`]) == prints([
+      `name  CN=Doe\, Pat+UID=pd,OU=Sales`,
+      "path  /OU=Sales/CN=Doe, Pat+UID=pd",
+      "   1  CN: Doe, Pat",
+      "   +  UID: pd",
+      "   2  OU: Sales",
+    ])
+  })
+}
+
 test "same and under answer by their exit codes too" with scenarios {
   with_tool(() => {
     expect untangle(["same", pat, pat_path]) == prints(["the same"])

@@ -8,6 +8,8 @@ pub fn write_name(name: Name) -> Text { to_text(join_components(name.reversed(),
 
 pub fn write_path(name: Name) -> Text { to_text([:bare('/')] + join_components(name, :path)) }
 
+pub fn write_path_value(value: Value) -> Text { to_text(value_symbols(value, :path)) }
+
 fn join_components(components: [Component], notation: Notation) -> List<Symbol> {
   join(components.map(component => component_symbols(component, notation)), notation.separator)
 }
