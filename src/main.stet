@@ -2,21 +2,25 @@
 import cli
 import io
 import system
+import ./directory { Directory, Line }
 import ./explaining
 import ./matching
 import ./names { Name }
 import ./reading
+import ./reports
 import ./symbols
 import ./writing
 
 // Untangles directory names, such as 'CN=Doe\, Pat,OU=Sales,DC=example,DC=com'.
 // A name may also be given as a path, such as '/DC=com/DC=example/OU=Sales/CN=Doe, Pat'.
+// A FILE has one name on each line. Without one, the names are read from standard input.
 type Command =
   | explain(name: Text)                 // decode a name's escapes, and list its components
   | to_path(names: List<Text>)          // convert names, or the lines of standard input, to paths
   | to_name(paths: List<Text>)          // convert paths, or the lines of standard input, to names
   | same(first: Text, second: Text)     // say whether two names mean the same entry (exit 1 if not)
   | under(name: Text, container: Text)  // say whether an entry lies under another (exit 1 if not)
+  | duplicates(file: cli.FileOrDash?)   // group the names that mean the same entry
 
 Command is cli.Cli
 
@@ -60,6 +64,18 @@ fn each_line(file: Path?, handle: fn([u8], Int) fails reading.Error) {
   }
 }
 
+fn each_name(file: Path?, handle: fn(Name, take Line)) {
+  each_line(file, (text, number) => {
+    handle(reading.read_name(text), Line { number, text: symbols.visible(text) })
+  })
+}
+
+fn read_directory(file: Path?) -> Directory {
+  var entries = Directory.new()
+  each_name(file, (name, line) => entries.add(name, line))
+  entries
+}
+
 fn convert_each(arguments: [Text], convert: fn([u8]) -> Text fails reading.Error) -> Answer {
   var output = ""
   for argument in arguments { output.add("{read_argument(argument, convert)}\n") }
@@ -87,6 +103,7 @@ fn run(command: Command) -> Answer {
       verdict(matching.is_same(name_argument(first), name_argument(second)), "the same")
     :under(name, container) =>
       verdict(matching.is_under(name_argument(name), name_argument(container)), "under")
+    :duplicates(file) => Answer { output: reports.duplicates(read_directory(file?.path())) }
   }
 }
 

@@ -5,7 +5,17 @@ import server/scenarios { CommandResult, run_command, start_command }
 const pat = `CN=Doe\, Pat,OU=Sales,DC=example,DC=com`
 const pat_path = "/DC=com/DC=example/OU=Sales/CN=Doe, Pat"
 
-fn with_tool(scene: fn()) { scenarios.run(main, autostart: false, scene) }
+const staff: [Str] = [
+  `CN=Doe\, Pat,OU=Sales,DC=example,DC=com`,
+  `CN=Lee+UID=7,OU=Field,DC=example,DC=com`,
+  `ou=field, dc=example, dc=com`,
+  `CN=Bot\,OU=Sales,DC=example,DC=com`,
+  `/DC=com/DC=example/OU=Field/uid=7+cn=LEE`,
+]
+
+fn with_tool(scene: fn()) {
+  scenarios.run(main, autostart: false, files: [("staff", lines(staff))], scene)
+}
 
 fn untangle(arguments: [Str], input: [u8] = []) -> CommandResult {
   run_command(shlex.join(arguments), input)
@@ -67,6 +77,24 @@ test "same and under answer by their exit codes too" with scenarios {
     expect untangle(["under", pat, "dc=COM"]) == prints(["under"])
     expect untangle(["under", "DC=com", pat]) == prints(["not under"], 1)
     expect untangle(["under", pat, ""]) == refuses(["'': the name is empty"])
+  })
+}
+
+test "duplicates groups the spellings of each entry" with scenarios {
+  with_tool(() => {
+    expected = prints([
+      "/DC=com/DC=example/OU=Field/CN=Lee+UID=7",
+      "  line 2: CN=Lee+UID=7,OU=Field,DC=example,DC=com",
+      "  line 5: /DC=com/DC=example/OU=Field/uid=7+cn=LEE",
+      "5 names for 4 entries.",
+    ])
+
+    expect untangle(["duplicates", "staff"]) == expected
+    expect untangle(["duplicates", "-"], lines(staff)) == expected
+    expect untangle(["duplicates"], "") == prints(["0 names for 0 entries."])
+    expect untangle(["duplicates"], "O=a\n\nO=a\u{7}\n")
+      == prints(["/O=a", "  line 1: O=a", `  line 3: O=a\07`, "2 names for 1 entry."])
+    expect untangle(["duplicates", "x"]) == refuses([`"x": no such file or folder`])
   })
 }
 
