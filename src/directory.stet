@@ -49,3 +49,29 @@ pub fn Directory.listed(self) -> List<Id> {
   ids.sort_by_int(id => @entry(id).lines[0].number)
   ids
 }
+
+// An outermost entry has depth 0. `is_last` is true for the last entry in its container.
+pub data Row { id: Id, depth: Size, is_last: Bool }
+
+// Returns every entry, each followed by those under it. Siblings are sorted by their keys.
+pub fn Directory.outline(self) -> List<Row> {
+  var children = Map<Id?, List<Id>>()
+  for id in 0..@entries.size {
+    children.get_or_insert(@entries.key_at(id).container, []).push(id)
+  }
+
+  // The input sets the depth, so this keeps a stack of its own.
+  var rows = List<Row>(), pending = @sibling_rows(children.get(none) else [], 0)
+  while pending.pop() is some(row) {
+    rows.push(row)
+    if children.get(row.id) is some(ids) { pending.append(@sibling_rows(ids, row.depth + 1)) }
+  }
+
+  rows
+}
+
+// The last sibling comes first, ready for a stack.
+fn Directory.sibling_rows(self, ids: [Id], depth: Size) -> List<Row> {
+  sorted = ids.sorted_by(id => @entries.key_at(id).key[..])
+  sorted.reversed().map(id => Row { id, depth, is_last: id == sorted.last() })
+}

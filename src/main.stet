@@ -21,6 +21,7 @@ type Command =
   | same(first: Text, second: Text)     // say whether two names mean the same entry (exit 1 if not)
   | under(name: Text, container: Text)  // say whether an entry lies under another (exit 1 if not)
   | duplicates(file: cli.FileOrDash?)   // group the names that mean the same entry
+  | tree(file: cli.FileOrDash?)         // draw the names and their containers as a tree
 
 Command is cli.Cli
 
@@ -103,6 +104,7 @@ fn run(command: Command) -> Answer {
       verdict(matching.is_same(name_argument(first), name_argument(second)), "the same")
     :under(name, container) =>
       verdict(matching.is_under(name_argument(name), name_argument(container)), "under")
+    :tree(file) => Answer { output: reports.tree(read_directory(file?.path())) }
     :duplicates(file) => Answer { output: reports.duplicates(read_directory(file?.path())) }
   }
 }

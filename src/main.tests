@@ -98,6 +98,26 @@ test "duplicates groups the spellings of each entry" with scenarios {
   })
 }
 
+test "the tree has each entry once, sorted, under its real container" with scenarios {
+  with_tool(() => {
+    expect untangle(["tree"], lines(staff + ["CN=x,O=Other", "CN=y,dc=biz,DC=COM"])) == prints([
+      "DC=com",
+      "├── dc=biz",
+      "│   └── CN=y",
+      "└── DC=example",
+      "    ├── CN=Bot,OU=Sales",
+      "    ├── OU=Field",
+      "    │   └── CN=Lee+UID=7",
+      "    └── OU=Sales",
+      "        └── CN=Doe, Pat",
+      "O=Other",
+      "└── CN=x",
+    ])
+
+    expect untangle(["tree"], "") == prints([])
+  })
+}
+
 test "help and a wrong command" with scenarios {
   with_tool(() => {
     expect untangle(["--help"]).stdout.contains("to-path")

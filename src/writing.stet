@@ -8,6 +8,10 @@ pub fn write_name(name: Name) -> Text { to_text(join_components(name.reversed(),
 
 pub fn write_path(name: Name) -> Text { to_text([:bare('/')] + join_components(name, :path)) }
 
+pub fn write_path_component(component: Component) -> Text {
+  to_text(component_symbols(component, :path))
+}
+
 pub fn write_path_value(value: Value) -> Text { to_text(value_symbols(value, :path)) }
 
 fn join_components(components: [Component], notation: Notation) -> List<Symbol> {
