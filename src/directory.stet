@@ -17,14 +17,32 @@ pub type Directory { entries: Map<Place, Entry> = Map() }
 
 pub fn Directory.new() -> Directory { Directory {} }
 
-pub fn Directory.add(edit self, name: Name, take line: Line) {
+// Adds the entry and its containers, unless they're here already.
+pub fn Directory.insert(edit self, name: Name) -> Id {
   var container: Id? = none
   for component in name {
     place = Place { container, key: matching.key(component) }
     container = @entries.position_or_insert(place, Entry { component })
   }
 
-  @entries.value_at(container else panic("a name has a component")).lines.push(line)
+  container else panic("a name has a component")
+}
+
+pub fn Directory.add(edit self, name: Name, take line: Line) {
+  id = @insert(name)
+  @entries.value_at(id).lines.push(line)
+}
+
+// Returns the entries on the way to `name`, from the outermost, for as far as they exist.
+pub fn Directory.trail(self, name: Name) -> List<Id> {
+  var trail = List<Id>()
+  for component in name {
+    id = @entries.position(Place { container: trail.last(), key: matching.key(component) })
+      else break
+    trail.push(id)
+  }
+
+  trail
 }
 
 pub fn Directory.entry(self, id: Id) -> read Entry { @entries.value_at(id) }

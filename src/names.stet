@@ -3,6 +3,8 @@
 // The outermost container comes first and the entry itself last, as in a path.
 pub type Name = List<Component> where it.size > 0
 
+pub fn parent(name: Name) -> Name? { Name.of(copy name[..name.size - 1]) }
+
 // One level of a name. Its parts are in the order in which they were written.
 pub type Component = List<Part> where it.size > 0
 

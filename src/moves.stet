@@ -1,0 +1,76 @@
+// Works out what moving one container would do to a list of names.
+import ./directory { Directory, Id, Line }
+import ./matching
+import ./names { Name }
+
+// `to` is the container's whole new name, so a move can rename it too.
+pub type Move { pub readonly from: Name, pub readonly to: Name }
+
+pub data IntoItself {}
+
+pub fn Move.new(take from: Name, take to: Name) -> Move {
+  if matching.is_under(to, from) { fail IntoItself {} }
+
+  Move { from, to }
+}
+
+// Moves the container into `parent`, and keeps its own component.
+pub fn Move.into(take from: Name, parent: Name) -> Move {
+  Move.new(from, parent + from.last_items(1))
+}
+
+// Returns the name after the move, or none if it's outside the branch.
+pub fn Move.apply(self, name: Name) -> Name? {
+  if matching.is_within(name, @from) { @to + name[@from.size..] } else { none }
+}
+
+pub data Rename { line: Line, before: Name, after: Name }
+
+// The entry called `moved` would get the name of `occupant`, an entry of the preview's `staying`.
+pub data Collision { moved: Name, occupant: Id }
+
+// Only an entry that stays can be in the way, since one that moves gives up its old name.
+pub type Preview {
+  pub readonly move: Move,
+  pub readonly renames: List<Rename> = [],
+  pub readonly staying: Directory,
+}
+
+pub fn Preview.new(take move: Move) -> Preview {
+  // The branch's own containers stay, even if nothing else in the list lies under them.
+  var staying = Directory.new()
+  if names.parent(move.from) is some(parent) { _ = staying.insert(parent) }
+  Preview { move, staying }
+}
+
+pub fn Preview.add(edit self, name: Name, take line: Line) {
+  if @move.apply(name) is some(after) {
+    @renames.push(Rename { line, before: name, after })
+  } else {
+    @staying.add(name, line)
+  }
+}
+
+// Returns each collision once, including those of containers that the list only implies.
+pub fn Preview.collisions(self) -> List<Collision> {
+  var collisions = List<Collision>(), reported = Set<Id>()
+  for rename in @renames {
+    for index, occupant in @staying.trail(rename.after) {
+      levels_below = index + 1 - @move.to.size
+      if levels_below >= 0 and reported.add(occupant) {
+        collisions.push(Collision {
+          moved: rename.before[..@move.from.size + levels_below],
+          occupant,
+        })
+      }
+    }
+  }
+
+  collisions
+}
+
+// Returns the branch's new container, if the list doesn't show that it exists.
+pub fn Preview.unknown_parent(self) -> Name? {
+  parent = try names.parent(@move.to)
+  if @staying.trail(parent).size < parent.size { parent } else { none }
+}
