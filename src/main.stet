@@ -5,6 +5,7 @@ import system
 import ./directory { Directory, Line }
 import ./explaining
 import ./matching
+import ./moves { Move, Preview }
 import ./names { Name }
 import ./reading
 import ./reports
@@ -22,8 +23,16 @@ type Command =
   | under(name: Text, container: Text)  // say whether an entry lies under another (exit 1 if not)
   | duplicates(file: cli.FileOrDash?)   // group the names that mean the same entry
   | tree(file: cli.FileOrDash?)         // draw the names and their containers as a tree
+  // preview a move (exit 1 on a collision)
+  | move(container: Text, file: cli.FileOrDash?, Destination)
+
+data Destination {
+  into: Text?,  // the container to move it into
+  to: Text?,    // its whole new name, to rename it
+}
 
 Command is cli.Cli
+Destination is cli.Cli { into as "--into PARENT", to as "--to NAME" }
 
 data Answer { output: Text, exit_code: u8 = 0 }
 
@@ -95,6 +104,33 @@ fn verdict(is_true: Bool, word: Str) -> Answer {
   }
 }
 
+fn read_move(container: Str, destination: Destination) -> Move {
+  from = name_argument(container)
+  match (destination.into, destination.to) {
+    (some(parent), none) => Move.into(from, name_argument(parent))
+    (none, some(name)) => Move.new(from, name_argument(name))
+    else => fail Refusal { message: "move needs either --into PARENT or --to NAME" }
+  } catch moves.IntoItself(_) {
+    fail Refusal { message: "a container can't move into itself" }
+  }
+}
+
+fn preview_move(move: Move, file: Path?) -> Answer {
+  var preview = Preview.new(move)
+  each_name(file, (name, line) => preview.add(name, line))
+
+  // It's likely a typo or the wrong list, and "no collisions" would pass for an all-clear.
+  if preview.renames.is_empty() {
+    fail Refusal { message: "the list has nothing at or under {writing.write_name(move.from)}" }
+  }
+
+  collisions = preview.collisions()
+  Answer {
+    output: reports.move(preview, collisions),
+    exit_code: if collisions.is_empty() { 0 } else { exit_no },
+  }
+}
+
 fn run(command: Command) -> Answer {
   match command {
     :explain(name) => Answer { output: explaining.explain(name_argument(name)) }
@@ -104,8 +140,10 @@ fn run(command: Command) -> Answer {
       verdict(matching.is_same(name_argument(first), name_argument(second)), "the same")
     :under(name, container) =>
       verdict(matching.is_under(name_argument(name), name_argument(container)), "under")
-    :tree(file) => Answer { output: reports.tree(read_directory(file?.path())) }
     :duplicates(file) => Answer { output: reports.duplicates(read_directory(file?.path())) }
+    :tree(file) => Answer { output: reports.tree(read_directory(file?.path())) }
+    :move(container, file, destination) =>
+      preview_move(read_move(container, destination), file?.path())
   }
 }
 

@@ -3,6 +3,7 @@ import shlex
 import server/scenarios { CommandResult, run_command, start_command }
 
 const pat = `CN=Doe\, Pat,OU=Sales,DC=example,DC=com`
+const sales = "OU=Sales,DC=example,DC=com"
 const pat_path = "/DC=com/DC=example/OU=Sales/CN=Doe, Pat"
 
 const staff: [Str] = [
@@ -115,6 +116,60 @@ test "the tree has each entry once, sorted, under its real container" with scena
     ])
 
     expect untangle(["tree"], "") == prints([])
+  })
+}
+
+test "a clear move lists the affected names" with scenarios {
+  with_tool(() => {
+    expect untangle(["move", sales, "staff", "--into", "OU=Field,DC=example,DC=com"]) == prints([
+      "1 name is affected:",
+      `  line 1: CN=Doe\, Pat,OU=Sales,DC=example,DC=com`,
+      `       -> CN=Doe\, Pat,OU=Sales,OU=Field,DC=example,DC=com`,
+      "No collisions.",
+    ])
+
+    expect untangle(["move", "O=a", "--into", "/O=b"], "O=a") == prints([
+      "1 name is affected:",
+      "  line 1: O=a",
+      "       -> O=a,O=b",
+      "No collisions.",
+      "The list has nothing at O=b. Check that it exists, and what it holds.",
+    ])
+  })
+}
+
+test "a move with collisions lists them and exits with 1" with scenarios {
+  with_tool(() => {
+    listed = lines(["CN=Pat,O=a", "CN=Lee,O=a", "cn=PAT, o=b"])
+    expect untangle(["move", "O=a", "--to", "O=B"], listed) == prints(
+      [
+        "2 names are affected:",
+        "  line 1: CN=Pat,O=a",
+        "       -> CN=Pat,O=B",
+        "  line 2: CN=Lee,O=a",
+        "       -> CN=Lee,O=B",
+        "2 collisions:",
+        "  O=a",
+        "    would land on a container of other names: o=b",
+        "  CN=Pat,O=a",
+        "    would land on line 3: cn=PAT, o=b",
+      ],
+      1,
+    )
+  })
+}
+
+test "a move that can't be previewed is refused" with scenarios {
+  with_tool(() => {
+    needs_one = refuses(["move needs either --into PARENT or --to NAME"])
+    expect untangle(["move", sales, "staff"]) == needs_one
+    expect untangle(["move", sales, "staff", "--to", "O=a", "--into", "O=b"]) == needs_one
+    expect untangle(["move", sales, "staff", "--into", pat])
+      == refuses(["a container can't move into itself"])
+    expect untangle(["move", "OU=Sale,DC=com", "staff", "--to", "O=a"])
+      == refuses(["the list has nothing at or under OU=Sale,DC=com"])
+    expect untangle(["move", "O=a", "--to", "O=b"], lines(["O=a", "O=b,"]))
+      == refuses(["line 2: a separator has nothing on one side of it", "1 line couldn't be read"])
   })
 }
 

@@ -1,6 +1,7 @@
 // The text that the commands print about a list of names.
-import ./directory { Directory }
-import ./writing { write_path, write_path_component }
+import ./directory { Directory, Id }
+import ./moves { Collision, Preview }
+import ./writing { write_name, write_path, write_path_component }
 
 // Lists each entry that has more than one line, with the ways that it was written.
 pub fn duplicates(directory: Directory) -> Text {
@@ -34,4 +35,39 @@ pub fn tree(directory: Directory) -> Text {
   }
 
   output
+}
+
+pub fn move(preview: Preview, collisions: [Collision]) -> Text {
+  var output = "{preview.renames.size.with_noun("name is", "names are")} affected:\n"
+  for rename in preview.renames {
+    label = "  line {rename.line.number}:"
+    output.add("{label} {rename.line.text}\n")
+    output.add("{"->".pad_start(label.size)} {write_name(rename.after)}\n")
+  }
+
+  output.add(
+    if collisions.is_empty() {
+      "No collisions.\n"
+    } else {
+      "{collisions.size.with_noun("collision", "collisions")}:\n"
+    }
+  )
+  for collision in collisions {
+    output.add("  {write_name(collision.moved)}\n")
+    output.add("    would land on {describe_entry(preview.staying, collision.occupant)}\n")
+  }
+
+  if preview.unknown_parent() is some(parent) {
+    output.add(
+      "The list has nothing at {write_name(parent)}. Check that it exists, and what it holds.\n"
+    )
+  }
+
+  output
+}
+
+fn describe_entry(directory: Directory, id: Id) -> Text {
+  if directory.entry(id).lines.first() is some(line) { return "line {line.number}: {line.text}" }
+
+  "a container of other names: {write_name(directory.name(id))}"
 }
