@@ -103,8 +103,9 @@ fn expect_move(from: Written, to: Written, listed: [Written]) {
     }
   }
 
-  found = preview.collisions()
-    .map(each => (levels_in(each.moved), levels_in(preview.staying.name(each.occupant))))
+  found = preview.collisions().map(
+    each => (levels_in(preview.moved_name(each)), levels_in(preview.staying.name(each.occupant)))
+  )
   expect found.sorted() == collisions
 }
 

@@ -24,10 +24,11 @@ pub fn Move.apply(self, name: Name) -> Name? {
   if matching.is_within(name, @from) { @to + name[@from.size..] } else { none }
 }
 
-pub data Rename { line: Line, before: Name, after: Name }
+pub data Rename { line: Line, after: Name }
 
-// The entry called `moved` would get the name of `occupant`, an entry of the preview's `staying`.
-pub data Collision { moved: Name, occupant: Id }
+// The first `depth` components of a rename's new name are already the name of `occupant`, an entry
+// of the preview's `staying`. It holds no names, since a deep one can collide at every level.
+pub data Collision { rename: Size, depth: Size, occupant: Id }
 
 // Only an entry that stays can be in the way, since one that moves gives up its old name.
 pub type Preview {
@@ -45,7 +46,7 @@ pub fn Preview.new(take move: Move) -> Preview {
 
 pub fn Preview.add(edit self, name: Name, take line: Line) {
   if @move.apply(name) is some(after) {
-    @renames.push(Rename { line, before: name, after })
+    @renames.push(Rename { line, after })
   } else {
     @staying.add(name, line)
   }
@@ -54,19 +55,21 @@ pub fn Preview.add(edit self, name: Name, take line: Line) {
 // Returns each collision once, including those of containers that the list only implies.
 pub fn Preview.collisions(self) -> List<Collision> {
   var collisions = List<Collision>(), reported = Set<Id>()
-  for rename in @renames {
+  for position, rename in @renames {
     for index, occupant in @staying.trail(rename.after) {
-      levels_below = index + 1 - @move.to.size
-      if levels_below >= 0 and reported.add(occupant) {
-        collisions.push(Collision {
-          moved: rename.before[..@move.from.size + levels_below],
-          occupant,
-        })
+      depth = index + 1
+      if depth >= @move.to.size and reported.add(occupant) {
+        collisions.push(Collision { rename: position, depth, occupant })
       }
     }
   }
 
   collisions
+}
+
+// Returns the present name of the entry that would land on the occupant.
+pub fn Preview.moved_name(self, collision: Collision) -> Name {
+  @move.from + @renames[collision.rename].after[@move.to.size..collision.depth]
 }
 
 // Returns the branch's new container, if the list doesn't show that it exists.

@@ -17,7 +17,7 @@ fn new_names(from: Str, to: Str, listed: [Str]) -> List<Text> {
 fn clashes(from: Str, to: Str, listed: [Str]) -> List<Text> {
   preview = preview_of(from, to, listed)
   preview.collisions().map(collision => {
-    "{write_name(collision.moved)} on {write_name(preview.staying.name(collision.occupant))}"
+    "{write_name(preview.moved_name(collision))} on {write_name(preview.staying.name(collision.occupant))}"
   })
 }
 

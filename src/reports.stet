@@ -53,7 +53,7 @@ pub fn move(preview: Preview, collisions: [Collision]) -> Text {
     }
   )
   for collision in collisions {
-    output.add("  {write_name(collision.moved)}\n")
+    output.add("  {write_name(preview.moved_name(collision))}\n")
     output.add("    would land on {describe_entry(preview.staying, collision.occupant)}\n")
   }
 

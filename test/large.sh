@@ -1,0 +1,47 @@
+#!/bin/sh
+# Runs the built program, $PROGRAM, on a long list and on a very deep name.
+set -e
+set -u
+
+expect_equal() {
+  [ "$1" = "$2" ] || { echo "expected '$2', but got '$1'"; exit 1; }
+}
+
+# Each of 100,000 people is in both Sales and Field, in one of 100 teams.
+awk 'BEGIN {
+  for (i = 0; i < 100000; i++) {
+    printf "CN=Doe\\, Pat %d+UID=%d,OU=Team %d,OU=Sales,DC=com\n", i, i, i % 100
+    printf "uid=%d+cn=DOE\\, PAT %d,OU=Team %d,OU=Field,DC=com\n", i, i, i % 100
+  }
+}' > names
+
+"$PROGRAM" to-path < names > paths
+"$PROGRAM" to-name < paths > out
+cmp names out
+
+cat names paths | "$PROGRAM" duplicates > out
+expect_equal "$(tail -n 1 out)" '400,000 names for 200,000 entries.'
+
+"$PROGRAM" tree names > out
+expect_equal "$(grep -c '' out)" 200203
+
+code=0
+"$PROGRAM" move OU=Sales,DC=com names --to OU=Field,DC=com > out || code=$?
+expect_equal "$code" 1
+expect_equal "$(grep '^[0-9]' out)" '100,000 names are affected:
+100,101 collisions:'
+
+# Two names of 2,000 levels, which differ only in the outermost.
+awk 'BEGIN {
+  for (i = 1; i < 2000; i++) inner = inner "OU=x,"
+  print inner "O=a"
+  print inner "O=b"
+}' > deep
+
+"$PROGRAM" tree deep > out
+expect_equal "$(grep -c '' out)" 4000
+
+code=0
+"$PROGRAM" move O=a deep --to O=b > out || code=$?
+expect_equal "$code" 1
+expect_equal "$(grep 'collisions' out)" '2,000 collisions:'
