@@ -14,20 +14,58 @@ pub fn is_same(first: Name, second: Name) -> Bool { identity(first) == identity(
 
 // Returns true if `name` is the container itself, or lies under it at any depth.
 pub fn is_within(name: Name, container: Name) -> Bool {
+  // Each of the container's levels matches a whole component, at the same depth.
+  claim result
+    == (name.size >= container.size
+      and every i in 0..container.size { key(name[i]) == key(container[i]) })
+
   name.size >= container.size and name[..container.size].map(key) == identity(container)
 }
 
 // An entry doesn't lie under itself.
 pub fn is_under(name: Name, container: Name) -> Bool {
+  claim result
+    == (name.size > container.size
+      and every i in 0..container.size { key(name[i]) == key(container[i]) })
+
   name.size > container.size and is_within(name, container)
 }
 
 // A component is a set of parts, so neither their order nor a repeat matters.
 pub fn key(component: Component) -> Key {
+  claim every part in component { result.has(part_key(part)) }
+  claim every each in result { component.any(part => part_key(part) == each) }
+  claim result.strictly_sorted((a, b) => a < b)
+
   var keys = component.map(part_key)
   keys.sort()
   keys.dedup()
   keys
+}
+
+// The order of the parts that a plus sign joins never changes which entry a name means.
+pub proof fn order_of_parts_is_ignored(first: Name, second: Name) {
+  require first.size == second.size
+  require every i in 0..first.size { is_permutation(first[i], second[i]) }
+
+  claim is_same(first, second)
+
+  prove every i in 0..first.size { key(first[i]) == key(second[i]) } by {
+    same_parts_same_key(first[i], second[i])
+  }
+}
+
+proof fn same_parts_same_key(first: Component, second: Component) {
+  require is_permutation(first, second)
+
+  claim key(first) == key(second)
+
+  prove every part in first { second.has(part) }
+  prove every part in second { first.has(part) }
+  prove every each in key(first) { key(second).has(each) }
+  prove every each in key(second) { key(first).has(each) }
+
+  same_members_sorted(key(first), key(second), (a, b) => a < b)
 }
 
 // An attribute has no = or #, so the key can't be taken apart in two ways.
