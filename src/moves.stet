@@ -5,10 +5,14 @@ import ./names { Name }
 
 // `to` is the container's whole new name, so a move can rename it too.
 pub type Move { pub readonly from: Name, pub readonly to: Name }
+  claim not matching.is_under(@to, @from)
 
 pub data IntoItself {}
 
 pub fn Move.new(take from: Name, take to: Name) -> Move {
+  claim fails == matching.is_under(old to, old from)
+  claim if succeeds { result.from == old from and result.to == old to }
+
   if matching.is_under(to, from) { fail IntoItself {} }
 
   Move { from, to }
@@ -21,7 +25,20 @@ pub fn Move.into(take from: Name, parent: Name) -> Move {
 
 // Returns the name after the move, or none if it's outside the branch.
 pub fn Move.apply(self, name: Name) -> Name? {
+  claim (result is not none) == matching.is_within(name, @from)
+  claim if result is some(after) {
+    after[..@to.size] == @to and after[@to.size..] == name[@from.size..]
+  }
+
   if matching.is_within(name, @from) { @to + name[@from.size..] } else { none }
+}
+
+// A move never merges two entries of the branch, or splits one in two. That's why collisions are
+// only looked for between the branch and what stays.
+pub proof fn branch_keeps_its_entries(move: Move, first: Name, second: Name) {
+  claim if move.apply(first) is some(first_after) and move.apply(second) is some(second_after) {
+    matching.is_same(first_after, second_after) == matching.is_same(first, second)
+  }
 }
 
 pub data Rename { line: Line, after: Name }
@@ -45,6 +62,12 @@ pub fn Preview.new(take move: Move) -> Preview {
 }
 
 pub fn Preview.add(edit self, name: Name, take line: Line) {
+  claim @move == old @move
+  claim match @move.apply(name) {
+    some(after) => @renames == old @renames + [Rename { line: old line, after }]
+    none => @renames == old @renames
+  }
+
   if @move.apply(name) is some(after) {
     @renames.push(Rename { line, after })
   } else {
