@@ -31,8 +31,15 @@ fn read_escape(text: [u8]) -> (u8, Size)? {
 // What's between double quotes counts as escaped. The quotes themselves stay, as bare symbols, so
 // that the caller can check that they surround a whole value.
 pub fn read(text: [u8]) -> List<Symbol> {
+  claim if decoded(text) is some(whole) { succeeds and result == whole }
+
   var symbols = List<Symbol>(), at = 0, is_quoted = false
   while at < text.size {
+    invariant 0 <= at <= text.size
+    invariant if decoded(text) is some(whole) {
+      not is_quoted and decoded(text[at..]) is some(rest) and whole == symbols + rest
+    }
+
     byte = text[at]
     if byte == '\\' {
       (escaped, size) = read_escape(text[at..]) else fail Error.bad_escape(text[at..])
@@ -58,6 +65,8 @@ fn hex_digit(number: Int) -> u8 {
 
 // A space is written in hex, since mail and editors drop the end of `\ ` when it ends a line.
 fn Symbol.spelling(self) -> List<u8> {
+  claim result == spelled(self)
+
   match self {
     :bare(byte) => [byte]
     :escaped(byte) if is_special(byte) and byte != ' ' => ['\\', byte]
@@ -65,7 +74,14 @@ fn Symbol.spelling(self) -> List<u8> {
   }
 }
 
-pub fn write(symbols: [Symbol]) -> List<u8> { symbols.flat_map(symbol => symbol.spelling()) }
+pub fn write(symbols: [Symbol]) -> List<u8> {
+  claim if every symbol in symbols { is_writable(symbol) } { decoded(result) == some(symbols) }
+
+  text = symbols.flat_map(symbol => symbol.spelling())
+  proof flat_map_same(symbols, symbol => symbol.spelling(), symbols, symbol => spelled(symbol))
+  proof decodes_spelled(symbols)
+  text
+}
 
 // Returns true for a character that a terminal would act on, or that a reader would overlook or
 // take for a plain space.
@@ -90,4 +106,50 @@ pub fn visible(text: [u8]) -> Text {
   })
 
   write(symbols).into_text() else panic("bytes that aren't UTF-8 are escaped")
+}
+
+// A bare backslash or quote would be read as the start of something else.
+pub spec fn is_writable(symbol: Symbol) -> Bool { symbol is not :bare('\\' | '"') }
+
+// The symbols of a text that has no bare quotes and no bad escapes.
+pub spec fn decoded(text: [u8]) -> [Symbol]? {
+  first = text.first() else return some([])
+  if first == '"' { return none }
+  if first != '\\' { return some([Symbol.bare(first)] + try decoded(text[1..])) }
+  if text.size >= 2 and is_special(text[1]) {
+    return some([Symbol.escaped(text[1])] + try decoded(text[2..]))
+  }
+
+  if text.size < 3 or digit_of(text[1]) >= 16 or digit_of(text[2]) >= 16 { return none }
+  some([Symbol.escaped(u8(digit_of(text[1]) * 16 + digit_of(text[2])))] + try decoded(text[3..]))
+}
+
+spec fn spelled(symbol: Symbol) -> [u8] {
+  match symbol {
+    :bare(byte) => [byte]
+    :escaped(byte) if is_special(byte) and byte != ' ' => ['\\', byte]
+    :escaped(byte) => ['\\', hex_digit(byte / 16), hex_digit(byte % 16)]
+  }
+}
+
+proof fn decodes_one(symbol: Symbol, text: [u8], rest: [Symbol]) {
+  require is_writable(symbol), decoded(text) == some(rest)
+
+  claim decoded(spelled(symbol) + text) == some([symbol] + rest)
+
+  prove (spelled(symbol) + text)[spelled(symbol).size..] == text
+}
+
+proof fn decodes_spelled(symbols: [Symbol]) {
+  claim if every symbol in symbols { is_writable(symbol) } {
+    decoded(symbols.flat_map(symbol => spelled(symbol))) == some(symbols)
+  }
+
+  if symbols.size > 0 and every symbol in symbols { is_writable(symbol) } {
+    rest = symbols[1..]
+    decodes_spelled(rest)
+    decodes_one(symbols[0], rest.flat_map(symbol => spelled(symbol)), rest)
+    flat_map_join([symbols[0]], rest, symbol => spelled(symbol))
+    prove [symbols[0]] + rest == symbols
+  }
 }
