@@ -3,6 +3,7 @@
 // escapes, but starts at the outermost container and has a slash before each component.
 import codec
 import ./names { Attribute, Component, Encoding, Name, Notation, Part, Value }
+import ./spelling
 import ./symbols { Symbol }
 
 pub table Mistake | message: Str {
@@ -28,6 +29,12 @@ pub fn Error.describe(self) -> Text {
 
 // Reads either notation. No attribute starts with a slash, so they can't be confused.
 pub fn read_name(text: [u8]) -> Name {
+  claim every name: Name {
+    if symbols.decoded(text) is some(spelled) and spelling.spells_name(spelled, name) {
+      succeeds and result == name
+    }
+  }
+
   written = trim(read_symbols(text))
   if written.is_empty() { fail Error { mistake: :empty_name } }
 
@@ -55,16 +62,30 @@ fn read_symbols(text: [u8]) -> List<Symbol> {
 }
 
 fn read_components(written: [Symbol], notation: Notation) -> List<Component> {
+  claim every components: List<Component> {
+    if spelling.spells_components(written, components, notation) {
+      succeeds and result == components
+    }
+  }
+
   split(written, notation.separator).map(component => read_component(component, notation))
 }
 
 fn read_component(written: [Symbol], notation: Notation) -> Component {
+  claim every component: Component {
+    if spelling.spells_component(written, component, notation) { succeeds and result == component }
+  }
+
   split(written, '+').map(part => read_part(part, notation) catch mistake {
     fail Error { mistake, place: symbols.visible(symbols.write(trim(part))) }
   })
 }
 
 fn read_part(written: [Symbol], notation: Notation) -> Part {
+  claim every part: Part {
+    if spelling.spells_part(written, part, notation) { succeeds and result == part }
+  }
+
   equals = written.find(:bare('=')) else {
     fail if trim(written).is_empty() { Mistake.empty_part } else { Mistake.no_equals }
   }
@@ -79,6 +100,10 @@ fn read_attribute(written: [Symbol]) -> Attribute? {
 }
 
 fn read_value(written: [Symbol], notation: Notation) -> Value {
+  claim every value: Value {
+    if spelling.spells_value(written, value, notation) { succeeds and result == value }
+  }
+
   if written is [:bare('#'), ..] {
     return :encoded(read_encoding(written[1..]) else fail Mistake.bad_encoding)
   }
@@ -112,6 +137,8 @@ fn split(written: [Symbol], separator: u8) -> List<[Symbol]> {
 
 // Drops the bare spaces at both ends. An escaped space is part of the value.
 fn trim(written: [Symbol]) -> [Symbol] {
+  claim if spelling.is_trimmed(written) { result == written }
+
   var start = 0, end = written.size
   while start < end and written[start] == :bare(' ') { start += 1 }
   while start < end and written[end - 1] == :bare(' ') { end -= 1 }

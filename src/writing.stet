@@ -2,11 +2,20 @@
 // as they are.
 import codec
 import ./names { Component, Name, Notation, Part, Value }
+import ./spelling
 import ./symbols { Symbol }
 
-pub fn write_name(name: Name) -> Text { to_text(join_components(name.reversed(), :distinguished)) }
+pub fn write_name(name: Name) -> Text {
+  claim symbols.decoded(result) is some(written) and spelling.spells_name(written, name)
 
-pub fn write_path(name: Name) -> Text { to_text([:bare('/')] + join_components(name, :path)) }
+  to_text(join_components(name.reversed(), :distinguished))
+}
+
+pub fn write_path(name: Name) -> Text {
+  claim symbols.decoded(result) is some(written) and spelling.spells_name(written, name)
+
+  to_text([:bare('/')] + join_components(name, :path))
+}
 
 pub fn write_path_component(component: Component) -> Text {
   to_text(component_symbols(component, :path))
@@ -15,18 +24,29 @@ pub fn write_path_component(component: Component) -> Text {
 pub fn write_path_value(value: Value) -> Text { to_text(value_symbols(value, :path)) }
 
 fn join_components(components: [Component], notation: Notation) -> List<Symbol> {
+  require components.size > 0
+  claim spelling.spells_components(result, components, notation), spelling.is_piece(result)
+
   join(components.map(component => component_symbols(component, notation)), notation.separator)
 }
 
 fn component_symbols(component: Component, notation: Notation) -> List<Symbol> {
+  claim spelling.spells_component(result, component, notation), spelling.is_piece(result)
+  claim not result.has(:bare(notation.separator))
+
   join(component.map(part => part_symbols(part, notation)), '+')
 }
 
 fn part_symbols(part: Part, notation: Notation) -> List<Symbol> {
+  claim spelling.spells_part(result, part, notation), spelling.is_piece(result)
+  claim not result.has(:bare(notation.separator)), not result.has(:bare('+'))
+
   bare(part.attribute) + [:bare('=')] + value_symbols(part.value, notation)
 }
 
 fn value_symbols(value: Value, notation: Notation) -> List<Symbol> {
+  claim spelling.spells_value(result, value, notation)
+
   match value {
     :encoded(bytes) => [:bare('#')] + bare(codec.hex(bytes))
     :text(text) => List<Symbol>.filled_by(text.size, at => {
@@ -46,9 +66,49 @@ fn needs_escape(value: [u8], at: Int, notation: Notation) -> Bool {
 fn bare(bytes: [u8]) -> List<Symbol> { bytes.map(byte => Symbol.bare(byte)) }
 
 fn join(pieces: [List<Symbol>], separator: u8) -> List<Symbol> {
-  pieces.join([Symbol.bare(separator)])
+  require pieces.size > 0
+  claim if every piece in pieces { not piece.has(:bare(separator)) } {
+    spelling.pieces(result, separator) == pieces
+  }
+
+  claim if every piece in pieces { spelling.is_piece(piece) } and separator is ',' | '/' | '+' {
+    spelling.is_piece(result)
+  }
+
+  claim every symbol in result {
+    symbol == :bare(separator) or any piece in pieces { piece.has(symbol) }
+  }
+
+  var joined = copy pieces[0]
+  for at in 1..pieces.size {
+    invariant if every piece in pieces { not piece.has(:bare(separator)) } {
+      spelling.pieces(joined, separator) == pieces[..at]
+    }
+
+    invariant if every piece in pieces { spelling.is_piece(piece) }
+        and separator is ',' | '/' | '+' {
+      spelling.is_piece(joined)
+    }
+
+    invariant every symbol in joined {
+      symbol == :bare(separator) or any piece in pieces { piece.has(symbol) }
+    }
+
+    proof if not pieces[at].has(:bare(separator)) {
+      spelling.splits_at_separator(joined, separator, pieces[at])
+    }
+
+    joined.push(:bare(separator))
+    joined.extend(pieces[at])
+  }
+
+  joined
 }
 
 fn to_text(written: [Symbol]) -> Text {
+  claim if every symbol in written { symbols.is_writable(symbol) } {
+    symbols.decoded(result) == some(written)
+  }
+
   symbols.write(written).into_text() else panic("a character is escaped whole or not at all")
 }
