@@ -60,11 +60,6 @@ proof fn same_parts_same_key(first: Component, second: Component) {
 
   claim key(first) == key(second)
 
-  prove every part in first { second.has(part) }
-  prove every part in second { first.has(part) }
-  prove every each in key(first) { key(second).has(each) }
-  prove every each in key(second) { key(first).has(each) }
-
   same_members_sorted(key(first), key(second), (a, b) => a < b)
 }
 

@@ -101,13 +101,7 @@ pub proof fn splits_at_separator(first: [Symbol], separator: u8, last: [Symbol])
   if first.find_where(symbol => symbol == :bare(separator)) is some(end) {
     splits_at_separator(first[end + 1..], separator, last)
     prove whole.find_where(symbol => symbol == :bare(separator)) == end
-    prove whole[..end] == first[..end]
-    prove whole[end + 1..] == first[end + 1..] + [Symbol.bare(separator)] + last
   } else {
-    prove whole[first.size] == :bare(separator)
-    prove whole.find_where(symbol => symbol == :bare(separator)) == first.size
-    prove whole[..first.size] == first
-    prove whole[first.size + 1..] == last
     prove pieces(last, separator) == [last]
   }
 }

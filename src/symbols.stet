@@ -35,7 +35,7 @@ pub fn read(text: [u8]) -> List<Symbol> {
 
   var symbols = List<Symbol>(), at = 0, is_quoted = false
   while at < text.size {
-    invariant 0 <= at <= text.size
+    // What's been read, followed by what the rest decodes to, is the whole.
     invariant if decoded(text) is some(whole) {
       not is_quoted and decoded(text[at..]) is some(rest) and whole == symbols + rest
     }
@@ -136,8 +136,6 @@ proof fn decodes_one(symbol: Symbol, text: [u8], rest: [Symbol]) {
   require is_writable(symbol), decoded(text) == some(rest)
 
   claim decoded(spelled(symbol) + text) == some([symbol] + rest)
-
-  prove (spelled(symbol) + text)[spelled(symbol).size..] == text
 }
 
 proof fn decodes_spelled(symbols: [Symbol]) {
@@ -149,7 +147,6 @@ proof fn decodes_spelled(symbols: [Symbol]) {
     rest = symbols[1..]
     decodes_spelled(rest)
     decodes_one(symbols[0], rest.flat_map(symbol => spelled(symbol)), rest)
-    flat_map_join([symbols[0]], rest, symbol => spelled(symbol))
     prove [symbols[0]] + rest == symbols
   }
 }

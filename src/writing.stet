@@ -81,17 +81,9 @@ fn join(pieces: [List<Symbol>], separator: u8) -> List<Symbol> {
 
   var joined = copy pieces[0]
   for at in 1..pieces.size {
+    // Splitting what's been joined so far gives back the pieces that went into it.
     invariant if every piece in pieces { not piece.has(:bare(separator)) } {
       spelling.pieces(joined, separator) == pieces[..at]
-    }
-
-    invariant if every piece in pieces { spelling.is_piece(piece) }
-        and separator is ',' | '/' | '+' {
-      spelling.is_piece(joined)
-    }
-
-    invariant every symbol in joined {
-      symbol == :bare(separator) or any piece in pieces { piece.has(symbol) }
     }
 
     proof if not pieces[at].has(:bare(separator)) {
