@@ -68,3 +68,29 @@ test "a path starts at the outermost container, and only a bare slash is a level
 expect read_path(each("DC=com/DC=example", "")) fails Error { mistake: :not_a_path, .. }
 expect mistake_in(each("/", "/DC=com/", "//DC=com")) == :empty_part
 expect mistake_in("/OU=A/B") == :no_equals
+
+// The proof of the round trip only covers the spelling that this program writes.
+test "other programs' spellings decode to the original value" (value: Text) {
+  written = each(
+    value.bytes.map(byte => `\` + Int(byte).hex(2)).join(""),
+    `"` + value.replace(`\`, `\\`).replace(`"`, `\"`) + `"`,
+  )
+
+  expected: Name = [[part("OU", value)], [part("CN", value), part("L", value)]]
+  expect read_name("CN = {written} + L={written} , OU={written} ") == expected
+  expect read_name("/OU={written} / CN={written}+L={written}") == expected
+}
+
+test "a damaged name is refused, or reads as one that can be written again" {
+  intact = `CN=Doe\, P\C3\A9+L="a,b" , 2.5.4.3=#0C0161,O=é`.bytes
+  for at in 0..intact.size {
+    for byte in 0..256 {
+      var damaged = copy intact
+      damaged[at] = u8(byte)
+      for text in [damaged[..], damaged[..at + 1]] {
+        name = read_name(text) catch _ { continue }
+        expect spelling.reads_back(name)
+      }
+    }
+  }
+}
