@@ -17,3 +17,27 @@
 5. A move is never called clear if it would give two entries one name, and a collision that it
    reports is real.
 6. Text that isn't a name is refused. It's never guessed at, or left out of an answer.
+
+## Other rules
+- Names follow RFC 4514. Spaces around `,` `+` and `=`, a value in double quotes, `\/` and an `OID.`
+  prefix are accepted too. A semicolon isn't accepted as a separator.
+- A path has a name's escapes, except that `/` needs one and `,` `;` `<` `>` don't.
+- `to-name` refuses text that doesn't start with a slash.
+- The empty name and the path `/` are refused. An empty value is allowed.
+- Blank lines are skipped. Every bad line is reported, and then there's no answer at all.
+- Values match regardless of case, Unicode form, invisible characters, and repeated or outer spaces.
+- An attribute matches regardless of case. The common ones also match their long names and numbers,
+  as `CN`, `commonName` and `2.5.4.3` do. src/matching.stet has the list.
+- A `#hex` value that encodes a UTF-8, ASCII or BMP string matches that text. Any other matches only
+  the same bytes.
+- A part that's repeated in a component counts once in a comparison.
+- An entry doesn't lie under itself.
+- Converting keeps case, attributes' spellings and the order of parts.
+- Control and invisible characters are printed as hex escapes, and so is a space at either end of a
+  value that the program writes.
+- A listed name's containers exist too, so they're drawn and can collide. The tree spells each entry
+  as it first appeared, and sorts siblings by attribute and then value.
+- Two lines for one entry are both listed as affected by a move, and aren't a collision.
+- A move to another spelling of the same name is allowed, and never collides.
+- A move is refused if the list has nothing at or under the container. If the list doesn't show that
+  the new parent exists, the preview says so, and the exit code is unchanged.
