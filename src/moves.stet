@@ -20,6 +20,10 @@ pub fn Move.new(take from: Name, take to: Name) -> Move {
 
 // Moves the container into `parent`, and keeps its own component.
 pub fn Move.into(take from: Name, parent: Name) -> Move {
+  claim if succeeds {
+    result.from == old from and result.to == parent + [(old from)[(old from).size - 1]]
+  }
+
   Move.new(from, parent + from.last_items(1))
 }
 

@@ -90,6 +90,7 @@ pub spec fn spells_name(written: [Symbol], name: Name) -> Bool {
     }
 }
 
+// Joining one more piece, which has no bare separator of its own, adds exactly that piece.
 pub proof fn splits_at_separator(first: [Symbol], separator: u8, last: [Symbol]) {
   require not last.has(:bare(separator))
   decreases first.size
