@@ -20,6 +20,8 @@ pub fn Move.new(take from: Name, take to: Name) -> Move {
 
 // Moves the container into `parent`, and keeps its own component.
 pub fn Move.into(take from: Name, parent: Name) -> Move {
+  // It's refused only if the parent is the container itself, or lies under it.
+  claim fails == matching.is_within(parent, old from)
   claim if succeeds {
     result.from == old from and result.to == parent + [(old from)[(old from).size - 1]]
   }

@@ -46,6 +46,9 @@ expect Move.new(read_name("O=a"), read_name("OU=b,o=A")) fails IntoItself {}
 expect Move.into(read_name("O=a"), read_name(each("O=a", "OU=b,O=a"))) fails IntoItself {}
 expect Move.into(read_name("OU=b,O=a"), read_name("O=c")).to == read_name("OU=b,O=c")
 
+// Its present container will do, and so will one further out.
+expect Move.into(read_name("OU=b,L=x,O=a"), read_name(each("L=x,O=a", "O=a"))) succeeds
+
 expect preview_of("OU=a,O=x", each("OU=b,O=x", "O=y", "OU=a,O=z"), ["CN=1,O=z"]).unknown_parent()
   is none
 
