@@ -1,5 +1,5 @@
 // The entries that a list of names shows to exist: those it lists, and all of their containers.
-import ./matching { Key }
+import ./matching { Identity, Key }
 import ./names { Component, Name }
 
 // An entry's position in its Directory. Entries are never removed, so it stays valid.
@@ -13,43 +13,154 @@ pub data Entry { component: Component, lines: List<Line> = [] }
 
 data Place { container: Id?, key: Key }
 
-pub type Directory { entries: Map<Place, Entry> = Map() }
+// `identities` says which entry each id stands for. Only proofs have it.
+pub type Directory {
+  entries: Map<Place, Entry> = Map(),
+  pub readonly identities: ProofOnly<List<Identity>> = proof_only([]),
+}
+  // The identities agree with what's stored.
+  claim @identities.size == @entries.size
+  claim every id in 0..@entries.size { is_placed(@identities, id, @entries.key_at(id)) }
+  claim every id in 0..@entries.size {
+    matching.key(@entries.value_at(id).component) == @entries.key_at(id).key
+  }
+  // No entry is here twice.
+  claim every id in 0..@identities.size {
+    every other in 0..id { @identities[other] != @identities[id] }
+  }
+  // An entry's containers are here too.
+  claim every identity in @identities {
+    every depth in 1..identity.size { @identities.has(identity[..depth]) }
+  }
 
-pub fn Directory.new() -> Directory { Directory {} }
+// An entry comes after its container, and adds its own key to the container's identity.
+spec fn is_placed(identities: [Identity], id: Int, place: Place) -> Bool {
+  0 <= id < identities.size
+    and (if place.container is some(container) { container < id })
+    and identities[id] == identity_at(identities, place.container) + [place.key]
+}
+
+spec fn identity_at(identities: [Identity], container: Id?) -> [Key] {
+  if container is some(id) and id < identities.size { identities[id] } else { [] }
+}
+
+// An entry that isn't here yet has no lines.
+pub spec fn Directory.lines_of(self, id: Int) -> [Line] {
+  if 0 <= id < @entries.size { @entries.value_at(id).lines } else { [] }
+}
+
+pub fn Directory.new() -> Directory {
+  claim result.identities.size == 0
+
+  Directory {}
+}
 
 // Adds the entry and its containers, unless they're here already.
 pub fn Directory.insert(edit self, name: Name) -> Id {
+  claim result < @identities.size and @identities[result] == matching.identity(name)
+  claim grows_toward(old @identities, @identities, matching.identity(name))
+  claim every id in 0..@identities.size { @lines_of(id) == (old self).lines_of(id) }
+
   var container: Id? = none
-  for component in name {
-    place = Place { container, key: matching.key(component) }
-    container = @entries.position_or_insert(place, Entry { component })
+  for depth, component in name {
+    invariant if container is some(id) { id < @identities.size }
+    invariant identity_at(@identities, container) == matching.identity(name)[..depth]
+    invariant grows_toward(old @identities, @identities, matching.identity(name))
+    invariant every id in 0..@identities.size { @lines_of(id) == (old self).lines_of(id) }
+
+    container = @insert_child(container, component)
   }
 
   container else panic("a name has a component")
 }
 
+// Every entry keeps its id, and any new one is `added` or a container of it.
+pub spec fn grows_toward(before: [Identity], after: [Identity], added: [Key]) -> Bool {
+  before.is_prefix_of(after)
+    and every id in before.size..after.size { after[id].is_prefix_of(added) }
+}
+
+fn Directory.insert_child(edit self, container: Id?, component: Component) -> Id {
+  proved require if container is some(id) { id < @identities.size }
+  claim result < @identities.size
+  claim @identities[result] == identity_at(old @identities, container) + [matching.key(component)]
+  claim @identities == old @identities or @identities == old @identities + [@identities[result]]
+  claim every id in 0..@identities.size { @lines_of(id) == (old self).lines_of(id) }
+
+  place = Place { container, key: matching.key(component) }
+  id = @entries.position_or_insert(place, Entry { component })
+  spec identity = identity_at(@identities, container) + [place.key]
+  @identities =
+    proof_only(if id < @identities.size { @identities } else { @identities + [identity] })
+  id
+}
+
 pub fn Directory.add(edit self, name: Name, take line: Line) {
+  claim @identities.has(matching.identity(name))
+  claim grows_toward(old @identities, @identities, matching.identity(name))
+
+  // The line goes to the entry that it names, and to no other.
+  claim every id, identity in @identities {
+    @lines_of(id)
+      == (old self).lines_of(id) + if identity == matching.identity(name) { [old line] } else { [] }
+  }
+
   id = @insert(name)
   @entries.value_at(id).lines.push(line)
 }
 
 // Returns the entries on the way to `name`, from the outermost, for as far as they exist.
 pub fn Directory.trail(self, name: Name) -> List<Id> {
+  claim result.size <= name.size
+  claim every index, id in result {
+    id < @identities.size and @identities[id] == matching.identity(name)[..index + 1]
+  }
+
+  claim every depth in result.size + 1..=name.size {
+    not @identities.has(matching.identity(name)[..depth])
+  }
+
   var trail = List<Id>()
-  for component in name {
-    id = @entries.position(Place { container: trail.last(), key: matching.key(component) })
-      else break
+  for depth, component in name {
+    invariant trail.size == depth
+    invariant every index, id in trail {
+      id < @identities.size and @identities[id] == matching.identity(name)[..index + 1]
+    }
+
+    id = @child(trail.last(), component) else break
     trail.push(id)
   }
 
   trail
 }
 
-pub fn Directory.entry(self, id: Id) -> read Entry { @entries.value_at(id) }
+fn Directory.child(self, container: Id?, component: Component) -> Id? {
+  proved require if container is some(id) { id < @identities.size }
+  spec identity = identity_at(@identities, container) + [matching.key(component)]
+  claim match result {
+    some(id) => id < @identities.size and @identities[id] == identity
+    none => not @identities.has(identity)
+  }
+
+  @entries.position(Place { container, key: matching.key(component) })
+}
+
+pub fn Directory.entry(self, id: Id) -> read Entry {
+  claim result.lines == @lines_of(id)
+
+  @entries.value_at(id)
+}
 
 pub fn Directory.name(self, id: Id) -> Name {
+  claim matching.identity(result) == @identities[id]
+
   var components = [@entry(id).component].list(), at = id
   while @entries.key_at(at).container is some(container) {
+    invariant at < @identities.size
+    invariant @identities[id]
+      == identity_at(@identities, @entries.key_at(at).container)
+        + components.reversed().map(matching.key)
+
     components.push(@entry(container).component)
     at = container
   }
@@ -59,8 +170,16 @@ pub fn Directory.name(self, id: Id) -> Name {
 
 // Returns the entries that have a line, in the order of their first lines.
 pub fn Directory.listed(self) -> List<Id> {
+  claim every id in 0..@identities.size {
+    result.count_of(id) == if @lines_of(id).size > 0 { 1 } else { 0 }
+  }
+
   var ids = List<Id>()
   for id in 0..@entries.size {
+    invariant every other in 0..@identities.size {
+      ids.count_of(other) == if other < id and @lines_of(other).size > 0 { 1 } else { 0 }
+    }
+
     if not @entry(id).lines.is_empty() { ids.push(id) }
   }
 

@@ -8,7 +8,9 @@ import ./names { Attribute, Component, Name, Part, Value }
 pub type Key = List<Text>
 
 // The keys of a name's components. Two names mean the same entry exactly when these are equal.
-pub fn identity(name: Name) -> List<Key> { name.map(key) }
+pub type Identity = List<Key>
+
+pub fn identity(name: Name) -> Identity { name.map(key) }
 
 pub fn is_same(first: Name, second: Name) -> Bool { identity(first) == identity(second) }
 
