@@ -1,5 +1,5 @@
 // The entries that a list of names shows to exist: those it lists, and all of their containers.
-import ./matching { Identity, Key }
+import ./matching { Identity, Key, keys_of }
 import ./names { Component, Name }
 
 // An entry's position in its Directory. Entries are never removed, so it stays valid.
@@ -57,15 +57,15 @@ pub fn Directory.new() -> Directory {
 
 // Adds the entry and its containers, unless they're here already.
 pub fn Directory.insert(edit self, name: Name) -> Id {
-  claim result < @identities.size and @identities[result] == matching.identity(name)
-  claim grows_toward(old @identities, @identities, matching.identity(name))
+  claim result < @identities.size and @identities[result] == keys_of(name)
+  claim grows_toward(old @identities, @identities, keys_of(name))
   claim every id in 0..@identities.size { @lines_of(id) == (old self).lines_of(id) }
 
   var container: Id? = none
   for depth, component in name {
     invariant if container is some(id) { id < @identities.size }
-    invariant identity_at(@identities, container) == matching.identity(name)[..depth]
-    invariant grows_toward(old @identities, @identities, matching.identity(name))
+    invariant identity_at(@identities, container) == keys_of(name)[..depth]
+    invariant grows_toward(old @identities, @identities, keys_of(name))
     invariant every id in 0..@identities.size { @lines_of(id) == (old self).lines_of(id) }
 
     container = @insert_child(container, component)
@@ -96,13 +96,13 @@ fn Directory.insert_child(edit self, container: Id?, component: Component) -> Id
 }
 
 pub fn Directory.add(edit self, name: Name, take line: Line) {
-  claim @identities.has(matching.identity(name))
-  claim grows_toward(old @identities, @identities, matching.identity(name))
+  claim @identities.has(keys_of(name))
+  claim grows_toward(old @identities, @identities, keys_of(name))
 
   // The line goes to the entry that it names, and to no other.
   claim every id, identity in @identities {
     @lines_of(id)
-      == (old self).lines_of(id) + if identity == matching.identity(name) { [old line] } else { [] }
+      == (old self).lines_of(id) + if identity == keys_of(name) { [old line] } else { [] }
   }
 
   id = @insert(name)
@@ -113,18 +113,16 @@ pub fn Directory.add(edit self, name: Name, take line: Line) {
 pub fn Directory.trail(self, name: Name) -> List<Id> {
   claim result.size <= name.size
   claim every index, id in result {
-    id < @identities.size and @identities[id] == matching.identity(name)[..index + 1]
+    id < @identities.size and @identities[id] == keys_of(name)[..index + 1]
   }
 
-  claim every depth in result.size + 1..=name.size {
-    not @identities.has(matching.identity(name)[..depth])
-  }
+  claim every depth in result.size + 1..=name.size { not @identities.has(keys_of(name)[..depth]) }
 
   var trail = List<Id>()
   for depth, component in name {
     invariant trail.size == depth
     invariant every index, id in trail {
-      id < @identities.size and @identities[id] == matching.identity(name)[..index + 1]
+      id < @identities.size and @identities[id] == keys_of(name)[..index + 1]
     }
 
     id = @child(trail.last(), component) else break
@@ -152,7 +150,7 @@ pub fn Directory.entry(self, id: Id) -> read Entry {
 }
 
 pub fn Directory.name(self, id: Id) -> Name {
-  claim matching.identity(result) == @identities[id]
+  claim keys_of(result) == @identities[id]
 
   var components = [@entry(id).component].list(), at = id
   while @entries.key_at(at).container is some(container) {

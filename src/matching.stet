@@ -10,7 +10,14 @@ pub type Key = List<Text>
 // The keys of a name's components. Two names mean the same entry exactly when these are equal.
 pub type Identity = List<Key>
 
-pub fn identity(name: Name) -> Identity { name.map(key) }
+pub fn identity(name: Name) -> Identity {
+  claim result == keys_of(name)
+
+  name.map(key)
+}
+
+// The identity, for claims that can't suppose that there's memory to work it out.
+pub spec fn keys_of(name: [Component]) -> [Key] { name.map(key) }
 
 pub fn is_same(first: Name, second: Name) -> Bool { identity(first) == identity(second) }
 
