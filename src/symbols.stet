@@ -31,13 +31,14 @@ fn read_escape(text: [u8]) -> (u8, Size)? {
 // What's between double quotes counts as escaped. The quotes themselves stay, as bare symbols, so
 // that the caller can check that they surround a whole value.
 pub fn read(text: [u8]) -> List<Symbol> {
-  claim if decoded(text) is some(whole) { succeeds and result == whole }
+  claim if decoded(text) is some(whole) { succeeds and result == whole } else { fails }
 
   var symbols = List<Symbol>(), at = 0, is_quoted = false
   while at < text.size {
     // What's been read, followed by what the rest decodes to, is the whole.
-    invariant if decoded(text) is some(whole) {
-      not is_quoted and decoded(text[at..]) is some(rest) and whole == symbols + rest
+    invariant match decoded_rest(text[at..], is_quoted) {
+      some(rest) => decoded(text) == some(symbols + rest)
+      none => decoded(text) is none
     }
 
     byte = text[at]
@@ -111,17 +112,28 @@ pub fn visible(text: [u8]) -> Text {
 // A bare backslash or quote would be read as the start of something else.
 pub spec fn is_writable(symbol: Symbol) -> Bool { symbol is not :bare('\\' | '"') }
 
-// The symbols of a text that has no bare quotes and no bad escapes.
-pub spec fn decoded(text: [u8]) -> [Symbol]? {
-  first = text.first() else return some([])
-  if first == '"' { return none }
-  if first != '\\' { return some([Symbol.bare(first)] + try decoded(text[1..])) }
-  if text.size >= 2 and is_special(text[1]) {
-    return some([Symbol.escaped(text[1])] + try decoded(text[2..]))
+// The symbols of a text, or none if it has a bad escape or a quote that's never closed.
+pub spec fn decoded(text: [u8]) -> [Symbol]? { decoded_rest(text, false) }
+
+pub spec fn decoded_rest(text: [u8], is_quoted: Bool) -> [Symbol]? {
+  first = text.first() else return if is_quoted { none } else { some([]) }
+  if first == '"' {
+    return some([Symbol.bare(first)] + try decoded_rest(text[1..], not is_quoted))
+  }
+
+  if first != '\\' {
+    symbol = if is_quoted { Symbol.escaped(first) } else { Symbol.bare(first) }
+    return some([symbol] + try decoded_rest(text[1..], is_quoted))
+  }
+
+  if text.size >= 2
+      and text[1] is ',' | '+' | '"' | '\\' | '<' | '>' | ';' | ' ' | '#' | '=' | '/' {
+    return some([Symbol.escaped(text[1])] + try decoded_rest(text[2..], is_quoted))
   }
 
   if text.size < 3 or digit_of(text[1]) >= 16 or digit_of(text[2]) >= 16 { return none }
-  some([Symbol.escaped(u8(digit_of(text[1]) * 16 + digit_of(text[2])))] + try decoded(text[3..]))
+  byte = u8(digit_of(text[1]) * 16 + digit_of(text[2]))
+  some([Symbol.escaped(byte)] + try decoded_rest(text[3..], is_quoted))
 }
 
 spec fn spelled(symbol: Symbol) -> [u8] {
