@@ -2,6 +2,7 @@
 // and the quoted values of RFC 1779, which Windows tools still print. A path has the same parts and
 // escapes, but starts at the outermost container and has a slash before each component.
 import codec
+import ./grammar
 import ./names { Attribute, Component, Encoding, Name, Notation, Part, Value }
 import ./spelling
 import ./symbols { Symbol }
@@ -30,8 +31,17 @@ pub fn Error.describe(self) -> Text {
 // Reads either notation. No attribute starts with a slash, so they can't be confused.
 pub fn read_name(text: [u8]) -> Name {
   claim every name: Name {
+    if grammar.means(text, name) { succeeds and result == name }
+  }
+
+  claim if succeeds { grammar.means(text, result) }
+  claim every name: Name {
     if symbols.decoded(text) is some(spelled) and spelling.spells_name(spelled, name) {
       succeeds and result == name
+    }
+  } by {
+    if symbols.decoded(text) is some(spelled) and spelling.spells_name(spelled, name) {
+      grammar.usual_spelling_means(spelled, name)
     }
   }
 
@@ -47,6 +57,8 @@ pub fn read_name(text: [u8]) -> Name {
 
 // Reads only a path. Without its first slash, `DC=com/DC=example` would be one component of a name.
 pub fn read_path(text: [u8]) -> Name {
+  claim if succeeds { grammar.means(text, result) }
+
   if not text.trim_start().starts_with("/") { fail Error { mistake: :not_a_path } }
 
   read_name(text)
@@ -63,18 +75,20 @@ fn read_symbols(text: [u8]) -> List<Symbol> {
 
 fn read_components(written: [Symbol], notation: Notation) -> List<Component> {
   claim every components: List<Component> {
-    if spelling.spells_components(written, components, notation) {
-      succeeds and result == components
-    }
+    if grammar.means_components(written, components, notation) { succeeds and result == components }
   }
+
+  claim if succeeds { grammar.means_components(written, result, notation) }
 
   split(written, notation.separator).map(component => read_component(component, notation))
 }
 
 fn read_component(written: [Symbol], notation: Notation) -> Component {
   claim every component: Component {
-    if spelling.spells_component(written, component, notation) { succeeds and result == component }
+    if grammar.means_component(written, component, notation) { succeeds and result == component }
   }
+
+  claim if succeeds { grammar.means_component(written, result, notation) }
 
   split(written, '+').map(part => read_part(part, notation) catch mistake {
     fail Error { mistake, place: symbols.visible(symbols.write(trim(part))) }
@@ -83,8 +97,10 @@ fn read_component(written: [Symbol], notation: Notation) -> Component {
 
 fn read_part(written: [Symbol], notation: Notation) -> Part {
   claim every part: Part {
-    if spelling.spells_part(written, part, notation) { succeeds and result == part }
+    if grammar.means_part(written, part, notation) { succeeds and result == part }
   }
+
+  claim if succeeds { grammar.means_part(written, result, notation) }
 
   equals = written.find(:bare('=')) else {
     fail if trim(written).is_empty() { Mistake.empty_part } else { Mistake.no_equals }
@@ -101,8 +117,10 @@ fn read_attribute(written: [Symbol]) -> Attribute? {
 
 fn read_value(written: [Symbol], notation: Notation) -> Value {
   claim every value: Value {
-    if spelling.spells_value(written, value, notation) { succeeds and result == value }
+    if grammar.means_value(written, value, notation) { succeeds and result == value }
   }
+
+  claim if succeeds { grammar.means_value(written, result, notation) }
 
   if written is [:bare('#'), ..] {
     return :encoded(read_encoding(written[1..]) else fail Mistake.bad_encoding)
@@ -137,11 +155,21 @@ fn split(written: [Symbol], separator: u8) -> List<[Symbol]> {
 
 // Drops the bare spaces at both ends. An escaped space is part of the value.
 fn trim(written: [Symbol]) -> [Symbol] {
-  claim if spelling.is_trimmed(written) { result == written }
+  claim result == grammar.unpadded(written)
 
   var start = 0, end = written.size
-  while start < end and written[start] == :bare(' ') { start += 1 }
-  while start < end and written[end - 1] == :bare(' ') { end -= 1 }
+  while start < end and written[start] == :bare(' ') {
+    invariant grammar.unpadded(written[start..end]) == grammar.unpadded(written)
+
+    start += 1
+  }
+
+  while start < end and written[end - 1] == :bare(' ') {
+    invariant grammar.unpadded(written[start..end]) == grammar.unpadded(written)
+
+    end -= 1
+  }
+
   written[start..end]
 }
 
