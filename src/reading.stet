@@ -3,6 +3,7 @@
 // escapes, but starts at the outermost container and has a slash before each component.
 import codec
 import ./grammar
+import ./levels
 import ./names { Attribute, Component, Encoding, Name, Notation, Part, Value }
 import ./spelling
 import ./symbols { Symbol }
@@ -30,11 +31,14 @@ pub fn Error.describe(self) -> Text {
 
 // Reads either notation. No attribute starts with a slash, so they can't be confused.
 pub fn read_name(text: [u8]) -> Name {
+  // Every name is read as the grammar gives it, and any other text is refused.
   claim every name: Name {
     if grammar.means(text, name) { succeeds and result == name }
   }
 
   claim if succeeds { grammar.means(text, result) }
+
+  // That includes whatever the program writes.
   claim every name: Name {
     if symbols.decoded(text) is some(spelled) and spelling.spells_name(spelled, name) {
       succeeds and result == name
@@ -43,6 +47,11 @@ pub fn read_name(text: [u8]) -> Name {
     if symbols.decoded(text) is some(spelled) and spelling.spells_name(spelled, name) {
       grammar.usual_spelling_means(spelled, name)
     }
+  }
+
+  // An escaped or quoted separator never creates a level, and any other always does.
+  claim if succeeds { result.size == levels.count_in(text) } by {
+    levels.grammar_agrees(text, result)
   }
 
   written = trim(read_symbols(text))
@@ -57,9 +66,13 @@ pub fn read_name(text: [u8]) -> Name {
 
 // Reads only a path. Without its first slash, `DC=com/DC=example` would be one component of a name.
 pub fn read_path(text: [u8]) -> Name {
-  claim if succeeds { grammar.means(text, result) }
+  claim every name: Name {
+    if levels.is_path(text) and grammar.means(text, name) { succeeds and result == name }
+  }
 
-  if not text.trim_start().starts_with("/") { fail Error { mistake: :not_a_path } }
+  claim if succeeds { levels.is_path(text) and grammar.means(text, result) }
+
+  if not text.trim_start_chars(" ").starts_with("/") { fail Error { mistake: :not_a_path } }
 
   read_name(text)
 }

@@ -65,7 +65,11 @@ test "a path starts at the outermost container, and only a bare slash is a level
     == [[part("OU", "A/B")], [part("CN", "Doe, Pat <x>;")]]
 }
 
-expect read_path(each("DC=com/DC=example", "")) fails Error { mistake: :not_a_path, .. }
+expect read_path(each("DC=com/DC=example", "", "\t/DC=com")) fails Error {
+  mistake: :not_a_path,
+  ..,
+}
+
 expect mistake_in(each("/", "/DC=com/", "//DC=com")) == :empty_part
 expect mistake_in("/OU=A/B") == :no_equals
 
