@@ -73,7 +73,14 @@ expect read_path(each("DC=com/DC=example", "", "\t/DC=com")) fails Error {
 expect mistake_in(each("/", "/DC=com/", "//DC=com")) == :empty_part
 expect mistake_in("/OU=A/B") == :no_equals
 
-// The proof of the round trip only covers the spelling that this program writes.
+// These ranges are RFC 4514's SUTF1, which lists what's allowed where the code lists what isn't.
+test "a byte can stand bare inside a value exactly when the RFC allows it" {
+  for byte in 0..256 {
+    is_allowed = byte is 0x01..=0x21 | 0x23..=0x2a | 0x2d..=0x3a | 0x3d | 0x3f..=0x5b | 0x5d..=0x7f
+    expect (mistake_in(concat(["CN=x", [u8(byte)], "x"])) is none) == is_allowed
+  }
+}
+
 test "other programs' spellings decode to the original value" (value: Text) {
   written = each(
     value.bytes.map(byte => `\` + Int(byte).hex(2)).join(""),
