@@ -109,13 +109,47 @@ fn value_key(value: Value) -> Text {
 // Prepares text as RFC 4518 does for a match that ignores case. The nested calls are Unicode's
 // compatibility caseless match, in which each step can expose more for the next.
 fn fold(text: Str) -> Text {
-  kept = Text.from_chars(text.char_list().filter(c => not is_ignored(c)))
-  folded = unicode.nfkd(unicode.fold_full(unicode.nfkd(unicode.fold_full(unicode.nfd(kept)))))
-  unicode.words(folded).join(" ")
+  // In printable ASCII, only case and extra spaces are lost.
+  claim if is_printable_ascii(text) { result == text.lower_ascii().word_list().join(" ") }
+
+  kept = significant(text)
+  decompose(fold_case(decompose(fold_case(unicode.nfd(kept))))).words().list().join(" ")
 }
 
-// A tab or a line break is a control character too, but it counts as a space.
-fn is_ignored(c: Char) -> Bool {
-  not c.is_space()
-    and (unicode.category(c) is :control | :format or unicode.is_default_ignorable(c))
+spec fn is_printable_ascii(text: [u8]) -> Bool {
+  every byte in text { ' ' <= byte <= '~' }
+}
+
+// These two are here for their claims, which are quicker to prove one at a time.
+fn decompose(text: Str) -> Text {
+  claim if is_printable_ascii(text) { result == text }
+
+  unicode.nfkd(text)
+}
+
+fn fold_case(text: Str) -> Text {
+  claim if is_printable_ascii(text) { result == text.lower_ascii() }
+
+  unicode.fold_full(text)
+}
+
+// Drops what's invisible, and turns every kind of space into a plain one. A tab or a line break is
+// a control character too, but it counts as a space.
+fn significant(text: Str) -> Text {
+  claim if is_printable_ascii(text) { result == text }
+
+  var kept = ""
+  for c in text.chars {
+    invariant if is_printable_ascii(text) { kept + _rest == text }
+
+    if c.is_space() { kept.push(' ') } else if not is_invisible(c) { kept.push_char(c) }
+  }
+
+  kept
+}
+
+fn is_invisible(c: Char) -> Bool {
+  claim if c is ' '..='~' { not result }
+
+  unicode.category(c) is :control | :format or unicode.is_default_ignorable(c)
 }

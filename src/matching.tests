@@ -19,6 +19,33 @@ test "escapes, case, spaces and an attribute's other names don't matter" {
 expect same("CN=Zoë", each("CN=ZOË", "CN=Zoe\u{308}", `CN=Zo\C3\AB`, "CN=Ｚoë"))
 expect same("L=Straße", "L=STRASSE")
 
+// These need the second round of folding, and the accents put in order before the first.
+expect same("CN=㎒", "CN=mhz")
+expect same("CN=\u{1fb4}", "CN=α\u{345}\u{301}")
+
+test "every kind of space counts as one plain space" {
+  for c in chars_in(0, 0x3001).filter(c => c.is_space()) { expect fold("{c}a{c}{c}b{c}") == "a b" }
+}
+
+fn chars_in(first: u32, end: u32) -> List<Char> {
+  List.filled_by(end - first, at => Char.of(u32(first + at)) else panic("not a character"))
+}
+
+// The proof of `fold` only covers ASCII.
+test "different letters of other alphabets never match" {
+  accented = "àáâãäåæçèéêëìíîïðñòóôõöøùúûüýþÿ".char_list()
+  letters = "aceinouy".char_list()
+    + accented
+    + "αβγδεζηθικλμνξοπρστυφχψω".char_list()
+    + chars_in(0x430, 0x460)    // Cyrillic
+    + chars_in(0x5d0, 0x5eb)    // Hebrew
+    + chars_in(0x3041, 0x3097)  // Hiragana
+    + chars_in(0x4e00, 0x5000)  // Han
+    + chars_in(0xac00, 0xae00)  // Hangul
+
+  expect Set.of(letters.map(c => fold("{c}"))).size == letters.size
+}
+
 expect not same(
   "CN=Zoe Doe,OU=a",
   each(
