@@ -1,4 +1,6 @@
 // Decides which differently written names mean the same entry, and which lie under another.
+part likeness
+
 import codec
 import unicode
 import ./ber

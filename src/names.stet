@@ -33,6 +33,12 @@ fn is_number(text: Str) -> Bool {
 }
 
 pub fn without_oid_prefix(attribute: Str) -> Str {
+  claim if attribute.starts_with("OID.") or attribute.starts_with("oid.") {
+    result.bytes == attribute.bytes[4..]
+  } else {
+    result == attribute
+  }
+
   attribute.strip_prefix("OID.") else attribute.trim_prefix("oid.")
 }
 
