@@ -6,7 +6,7 @@ import ./directory { Directory, Line }
 import ./explaining
 import ./matching
 import ./moves { Move, Preview }
-import ./names { Name }
+import ./names { Name, Notation }
 import ./reading
 import ./reports
 import ./symbols
@@ -42,6 +42,11 @@ data Refusal { message: Text }
 const exit_no: u8 = 1
 const exit_refused: u8 = 2
 const exit_output_lost: u8 = 3
+
+// No text has been refused so far.
+spec fn is_all_read() -> Bool {
+  reading.read_name never failed and reading.read_path never failed
+}
 
 fn complain(message: Str) { io.print_error("untangle: {message}") }
 
@@ -81,16 +86,32 @@ fn each_name(file: Path?, handle: fn(Name, take Line)) {
 }
 
 fn read_directory(file: Path?) -> Directory {
+  claim if succeeds { is_all_read() }
+  claim before Directory.add(_, added, _) { last reading.read_name returned name and name == added }
+  claim if succeeds { Directory.add.calls.size == reading.read_name.calls.size }
+
   var entries = Directory.new()
   each_name(file, (name, line) => entries.add(name, line))
   entries
 }
 
-fn convert_each(arguments: [Text], convert: fn([u8]) -> Text fails reading.Error) -> Answer {
+fn convert(text: [u8], to: Notation) -> Text {
+  match to {
+    :path => writing.write_path(reading.read_name(text))
+    :distinguished => writing.write_name(reading.read_path(text))
+  }
+}
+
+fn convert_each(arguments: [Text], to: Notation) -> Answer {
+  claim if succeeds { is_all_read() }
+
   var output = ""
-  for argument in arguments { output.add("{read_argument(argument, convert)}\n") }
+  for argument in arguments {
+    output.add("{read_argument(argument, text => convert(text, to))}\n")
+  }
+
   if arguments.is_empty() {
-    each_line(none, (line, _) => output.add("{convert(line)}\n"))
+    each_line(none, (line, _) => output.add("{convert(line, to)}\n"))
   }
 
   Answer { output }
@@ -116,6 +137,18 @@ fn read_move(container: Str, destination: Destination) -> Move {
 }
 
 fn preview_move(move: Move, file: Path?) -> Answer {
+  claim if succeeds { is_all_read() }
+
+  // Each name that's read goes into the preview, before the next one is read.
+  claim before Preview.add(_, added, _) { last reading.read_name returned name and name == added }
+  claim if succeeds { Preview.add.calls.size == reading.read_name.calls.size }
+
+  // The exit code is 0 only if the finished preview has no collisions.
+  claim before Preview.add(_, _, _) { Preview.collisions never called }
+  claim if succeeds {
+    last Preview.collisions returned found and (result.exit_code == 0) == (found.size == 0)
+  }
+
   var preview = Preview.new(move)
   each_name(file, (name, line) => preview.add(name, line))
 
@@ -132,10 +165,12 @@ fn preview_move(move: Move, file: Path?) -> Answer {
 }
 
 fn run(command: Command) -> Answer {
+  claim if succeeds { is_all_read() }
+
   match command {
     :explain(name) => Answer { output: explaining.explain(name_argument(name)) }
-    :to_path(names) => convert_each(names, text => writing.write_path(reading.read_name(text)))
-    :to_name(paths) => convert_each(paths, text => writing.write_name(reading.read_path(text)))
+    :to_path(names) => convert_each(names, :path)
+    :to_name(paths) => convert_each(paths, :distinguished)
     :same(first, second) =>
       verdict(matching.is_same(name_argument(first), name_argument(second)), "the same")
     :under(name, container) =>
@@ -148,6 +183,10 @@ fn run(command: Command) -> Answer {
 }
 
 fn main() -> u8 {
+  // Once any text has been refused, no answer is printed.
+  claim before io.with_stdout(_) { is_all_read() }
+  claim is_all_read() or result == exit_refused
+
   command = cli.read<Command>("untangle") catch e { return cli.report(e) }
   answer = run(command) catch refusal {
     complain(refusal.message)

@@ -59,6 +59,18 @@ test "every bad line is reported, safely, and there's no answer" with scenarios 
   })
 }
 
+test "no command answers around a bad line, wherever it is" with scenarios {
+  command = each("to-path", "to-name", "duplicates", "tree", "move O=a --to O=b")
+  with_tool(() => {
+    for at in 0..=2 {
+      var listed: List<Str> = ["/O=a/CN=x", "/O=c"]
+      listed.insert(at, `/O="b`)
+      expect run_command(command, listed.join("\r\n"))
+        == refuses(["line {at + 1}: a double quote is never closed", "1 line couldn't be read"])
+    }
+  })
+}
+
 test "explain lists each level and each of its parts" with scenarios {
   with_tool(() => {
     expect untangle(["explain", `CN=Doe\2c Pat + UID=pd, OU=Sales`]) == prints([
@@ -116,6 +128,7 @@ test "the tree has each entry once, sorted, under its real container" with scena
     ])
 
     expect untangle(["tree"], "") == prints([])
+    expect untangle(["tree", "staff"]) == untangle(["tree"], lines(staff))
   })
 }
 

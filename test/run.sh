@@ -30,5 +30,11 @@ diff names out
 expect_exit 2 "$PROGRAM" to-path "$(printf 'CN=Zo\353')"
 expect_text err "at 'CN=Zo\\EB': the value isn't UTF-8"
 
+# A preview that couldn't be written doesn't pass for an all-clear.
+if [ -w /dev/full ]; then
+  expect_exit 3 sh -c '"$PROGRAM" move DC=com names --to DC=org > /dev/full'
+  expect_text err 'the output is incomplete'
+fi
+
 expect_exit 0 "$PROGRAM" --help
 expect_text out usage
