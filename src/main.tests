@@ -1,6 +1,7 @@
 // These tests run the real main on a simulated machine.
 import shlex
 import server/scenarios { CommandResult, run_command, start_command }
+import ./ticket_model { Ticket }
 
 const pat = `CN=Doe\, Pat,OU=Sales,DC=example,DC=com`
 const sales = "OU=Sales,DC=example,DC=com"
@@ -169,6 +170,18 @@ test "a move with collisions lists them and exits with 1" with scenarios {
       ],
       1,
     )
+  })
+}
+
+test "a move's whole report agrees with the model" (ticket: Ticket, is_path: Bool) with scenarios {
+  expected = match ticket.outcome() {
+    :refused(message) => refuses([message])
+    :report(report, is_clear) => prints(report.map(line => line[..]), if is_clear { 0 } else { 1 })
+  }
+
+  with_tool(() => {
+    arguments = ["move", ticket.text(ticket.from, is_path), "--to", ticket.text(ticket.to)]
+    expect untangle(arguments.map(argument => argument[..]), ticket.list()) == expected
   })
 }
 

@@ -1,0 +1,163 @@
+// Makes up a move as a ticket might bring it, with awkward values in mixed spellings, and works out
+// the whole report. The model compares numbers, and never uses the program's matching or moves.
+import codec
+import ./reading { read_name }
+import ./writing { write_name }
+
+// No two of these match, though several would if an escape or an accent were missed.
+table Word | usual: Str | unusual: Str {
+  plain    | "a"        | " A"
+  comma    | "a,OU=a"   | "A,ou=A"
+  plus     | "a+OU=a"   | "A+ou=a"
+  slash    | "a/OU=a"   | "A/OU=A"
+  escape   | `a\`       | `A\`
+  quote    | `"a"`      | `"A"`
+  hash     | "#0c0161"  | "#0C0161"
+  accent   | "á"        | "A\u{301}"
+  spaced   | "a a"      | "a \u{200a}A"
+  empty    | ""         | " "
+}
+
+data Pair { is_unit: Bool, word: Word }
+type Level = List<Pair> where 1 <= it.size <= 3
+type Levels = List<Level> where 2 <= it.size <= 4
+type Style = escaped | quoted | hex | encoded
+
+// A ticket's names pick from the same few levels, and many start from the container's old or new
+// name, so that they often meet.
+data Step { pick: u8, style: Style }
+type Steps = List<Step> where 1 <= it.size <= 3
+type Start = root | old_name | new_name
+data Listed { start: Start, style: Style, steps: Steps, is_path: Bool, has_gap: Bool }
+type Lines = List<Listed> where it.size <= 12
+
+pub type Ticket { levels: Levels, pub from: Steps, pub to: Steps, lines: Lines }
+
+fn Ticket.level(self, step: Step) -> read Level { @levels[step.pick % @levels.size] }
+
+// Each level becomes the set of its pairs.
+fn Ticket.entry(self, steps: [Step]) -> List<Set<Int>> {
+  steps.map(step => Set.of(@level(step).map(pair => Int(pair.word) * 2 + Int(pair.is_unit))))
+}
+
+fn spell(pair: Pair, style: Style) -> Text {
+  (short, long, number) = if pair.is_unit {
+    ("OU", "ou", "2.5.4.11")
+  } else {
+    ("CN", "commonName", "2.5.4.3")
+  }
+
+  odd = pair.word.unusual
+  match style {
+    :escaped => "{short}={with_backslashes(pair.word.usual, `\",+/#`)}"
+    :quoted => " {long} = \"{with_backslashes(pair.word.usual, `\"`)}\" "
+    :hex => "{long}={odd.bytes.map(byte => `\` + Int(byte).hex(2)).join("")}"
+    :encoded => "OID.{number}=#0c{odd.size.hex(2)}{codec.hex(odd)}"
+  }
+}
+
+fn with_backslashes(value: Str, special: Str) -> Text {
+  value.char_list().map(c => if special.contains("{c}") { `\` + "{c}" } else { "{c}" }).join("")
+}
+
+pub fn Ticket.text(self, steps: [Step], is_path: Bool = false) -> Text {
+  components = steps.map(step => {
+    parts = @level(step).map(pair => spell(pair, step.style))
+    (if step.style is :hex { parts.reversed() } else { parts }).join("+")
+  })
+
+  if is_path { "/" + components.join("/") } else { components.reversed().join(",") }
+}
+
+fn Ticket.printed(self, steps: [Step]) -> Text { write_name(read_name(@text(steps))) }
+
+data Row { number: Int, text: Text, steps: List<Step> }
+
+fn Ticket.rows(self) -> List<Row> {
+  var rows = List<Row>(), number = 0
+  for line in @lines {
+    start: [Step] = match line.start {
+      :root => []
+      :old_name => @from
+      :new_name => @to
+    }
+
+    steps = start.map(step => Step { ..step, style: line.style }) + line.steps
+    number += if line.has_gap { 2 } else { 1 }
+    rows.push(Row { number, text: @text(steps, line.is_path), steps })
+  }
+
+  rows
+}
+
+pub fn Ticket.list(self) -> Text {
+  var list = ""
+  for index, row in @rows() {
+    list.add("{if @lines[index].has_gap { " \n" } else { "" }}{row.text}\n")
+  }
+
+  list
+}
+
+fn Ticket.is_within(self, steps: [Step], container: [Step]) -> Bool {
+  @entry(steps.first_items(container.size)) == @entry(container)
+}
+
+// Describes the entry with this name, if there's one that doesn't move.
+fn Ticket.occupant(self, name: [Step]) -> Text? {
+  if @is_within(name, @from) { return none }
+  rows = @rows()
+  if rows.first_where(row => @entry(row.steps) == @entry(name)) is some(row) {
+    return "line {row.number}: {row.text}"
+  }
+
+  // Each level is spelled as it first appeared, and the container that moves appeared first.
+  known = [@from.list()] + rows.map(row => row.steps)
+  var spelled = List<Step>()
+  for depth in 1..=name.size {
+    spelled.push((try known.first_where(steps => @is_within(steps, name[..depth])))[depth - 1])
+  }
+
+  "a container of other names: {@printed(spelled)}"
+}
+
+pub type Outcome = refused(Text) | report(lines: List<Text>, is_clear: Bool)
+
+pub fn Ticket.outcome(self) -> Outcome {
+  if @to.size > @from.size and @is_within(@to, @from) {
+    return :refused("a container can't move into itself")
+  }
+
+  branch = @rows().filter(row => @is_within(row.steps, @from))
+  if branch.is_empty() {
+    return :refused("the list has nothing at or under {@printed(@from)}")
+  }
+
+  var lines = ["{branch.size.with_noun("name is", "names are")} affected:"].list()
+  var collisions = List<Text>(), seen = List<List<Set<Int>>>()
+  for row in branch {
+    inner = row.steps[@from.size..]
+    lines.push("  line {row.number}: {row.text}")
+    lines.push("{" ".repeat(6 + "{row.number}".size)}-> {@printed(@to + inner)}")
+    for depth in 0..=inner.size {
+      after = @to + inner[..depth]
+      if not seen.has(@entry(after)) and @occupant(after) is some(occupant) {
+        seen.push(@entry(after))
+        collisions.push("  {@printed(@from + inner[..depth])}\n    would land on {occupant}")
+      }
+    }
+  }
+
+  count = collisions.size.with_noun("collision", "collisions")
+  lines.push(if collisions.is_empty() { "No collisions." } else { "{count}:" })
+  lines.extend(collisions)
+
+  parent = @to[..@to.size - 1]
+  if not parent.is_empty() and @occupant(parent) is none {
+    lines.push(
+      "The list has nothing at {@printed(parent)}. Check that it exists, and what it holds."
+    )
+  }
+
+  :report(lines, collisions.is_empty())
+}
