@@ -100,6 +100,7 @@ pub spec fn Move.outcome(self, entry: [Key]) -> [Key] {
 
 pub fn Preview.new(take move: Move) -> Preview {
   claim result.move == old move, result.listed.size == 0
+  claim every id in 0..result.staying.identities.size { result.staying.lines_of(id).size == 0 }
 
   // The branch's own containers stay, even if nothing else in the list lies under them.
   var staying = Directory.new()
@@ -121,6 +122,13 @@ pub fn Preview.add(edit self, name: Name, take line: Line) {
   claim match @move.apply(name) {
     some(after) => @renames == old @renames + [Rename { line: old line, after }]
     none => @renames == old @renames
+  }
+
+  // What stays keeps its lines, and a new one goes only to the entry that it names.
+  claim (old @staying.identities).is_prefix_of(@staying.identities)
+  claim every id, entry in @staying.identities {
+    @staying.lines_of(id)
+      == (old @staying).lines_of(id) + if entry == keys_of(name) { [old line] } else { [] }
   }
 
   if @move.apply(name) is some(after) {
