@@ -3,6 +3,9 @@
 part of matching
 
 pub proof fn same_exactly_when_alike(first: Name, second: Name) {
+  require every component in first { has_keys(component) }
+  require every component in second { has_keys(component) }
+
   claim is_same(first, second)
     == (first.size == second.size
       and every i in 0..first.size { components_match(first[i], second[i]) })
@@ -16,30 +19,36 @@ pub proof fn same_exactly_when_alike(first: Name, second: Name) {
 
 // This also says what `is_within` and `is_under` mean by equal keys.
 pub proof fn keys_tell_components_apart(first: Component, second: Component) {
+  require has_keys(first), has_keys(second)
+
   claim (key(first) == key(second)) == components_match(first, second)
 
-  prove every a in first {
-    every b in second { (part_key(a) == part_key(b)) == parts_match(a, b) }
-  } by {
-    keys_tell_parts_apart(a, b)
-  }
-
+  covering_is_inclusion(first, second)
+  covering_is_inclusion(second, first)
   if components_match(first, second) {
     same_members_sorted(key(first), key(second), (a, b) => a < b)
   }
 }
 
-// Each part of either one matches a part of the other.
+// This is false only where the program would crash, as it would if memory ran out.
+spec fn has_keys(component: Component) -> Bool {
+  every part in component { part_key(part) returns _ }
+}
+
 spec fn components_match(first: Component, second: Component) -> Bool {
-  (every a in first {
-    any b in second { parts_match(a, b) }
-  })
-    and every b in second {
-      any a in first { parts_match(a, b) }
-    }
+  is_covered(first, second) and is_covered(second, first)
+}
+
+spec fn is_covered(component: Component, other: Component) -> Bool {
+  every part in component { has_match(other, part) }
+}
+
+spec fn has_match(component: Component, part: Part) -> Bool {
+  any each in component { parts_match(part, each) }
 }
 
 spec fn parts_match(first: Part, second: Part) -> Bool {
+  opaque
   standard(first.attribute) == standard(second.attribute)
     and values_match(first.value, second.value)
 }
@@ -78,6 +87,22 @@ spec fn standard(attribute: Attribute) -> Str {
     "dc" | "domaincomponent" => "0.9.2342.19200300.100.1.25"
     "e" | "email" | "emailaddress" => "1.2.840.113549.1.9.1"
     else => spelling
+  }
+}
+
+proof fn covering_is_inclusion(component: Component, other: Component) {
+  require has_keys(component), has_keys(other)
+
+  claim is_covered(component, other) == every part in component {
+    any each in other { part_key(part) == part_key(each) }
+  }
+
+  prove every part in component {
+    every each in other {
+      parts_match(part, each) == (part_key(part) == part_key(each))
+    }
+  } by {
+    keys_tell_parts_apart(part, each)
   }
 }
 
