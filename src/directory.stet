@@ -63,10 +63,7 @@ pub fn Directory.insert(edit self, name: Name) -> Id {
 
   var container: Id? = none
   for depth, component in name {
-    invariant if container is some(id) { id < @identities.size }
     invariant identity_at(@identities, container) == keys_of(name)[..depth]
-    invariant grows_toward(old @identities, @identities, keys_of(name))
-    invariant every id in 0..@identities.size { @lines_of(id) == (old self).lines_of(id) }
 
     container = @insert_child(container, component)
   }
@@ -154,7 +151,6 @@ pub fn Directory.name(self, id: Id) -> Name {
 
   var components = [@entry(id).component].list(), at = id
   while @entries.key_at(at).container is some(container) {
-    invariant at < @identities.size
     invariant @identities[id]
       == identity_at(@identities, @entries.key_at(at).container)
         + components.reversed().map(matching.key)

@@ -77,6 +77,7 @@ pub proof fn usual_spelling_means(written: [Symbol], name: Name) {
 
   claim means_name(unpadded(written), name)
 
+  // The two notations differ only in their separator and the order of their levels.
   if written[0] == :bare('/') {
     usual_components(written[1..], name, :path)
   } else {
@@ -102,13 +103,4 @@ proof fn usual_part(written: [Symbol], part: Part, notation: Notation) {
   require spelling.spells_part(written, part, notation)
 
   claim means_part(written, part, notation)
-
-  equals = part.attribute.size
-  prove every i in 0..equals {
-    written[i] == :bare(part.attribute[i]) and written[i] is not :bare('=' | ' ')
-  }
-
-  prove written.find_where(symbol => symbol == :bare('=')) == equals
-  prove unpadded(written[..equals]) == written[..equals]
-  prove unpadded(written[equals + 1..]) == written[equals + 1..]
 }

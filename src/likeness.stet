@@ -134,7 +134,4 @@ proof fn splits_one_way(attribute: [u8], value: [u8], other_attribute: [u8], oth
 
   claim (attribute + value == other_attribute + other_value)
     == (attribute == other_attribute and value == other_value)
-
-  prove (attribute + value)[attribute.size] == value[0]
-  prove (other_attribute + other_value)[other_attribute.size] == other_value[0]
 }

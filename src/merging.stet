@@ -56,21 +56,10 @@ proof fn some_rename_lands(preview: Preview, moved: [Key], occupant: [Key]) {
   prove every name in preview.listed {
     if occupant.is_prefix_of(keys_of(name)) { preview.staying.identities.has(occupant) }
   } by {
+    // If that name moves and the occupant doesn't, the occupant is one of the branch's containers.
     if move.takes(keys_of(name)) {
       prove occupant.size < move.from.size and occupant == keys_of(move.from)[..occupant.size]
-    } else {
-      prove preview.staying.identities.has(keys_of(name))
-      prove keys_of(name)[..occupant.size] == occupant
     }
-  }
-
-  prove every name in preview.listed {
-    if moved.is_prefix_of(keys_of(name)) {
-      any rename in preview.renames { occupant.is_prefix_of(keys_of(rename.after)) }
-    }
-  } by {
-    prove move.takes(keys_of(name))
-    prove occupant.is_prefix_of(move.outcome(keys_of(name)))
   }
 }
 
@@ -82,12 +71,4 @@ proof fn landing_merges(preview: Preview, rename: Rename, id: Int) {
   spec moved = keys_of(move.from) + keys_of(rename.after)[move.to.size..occupant.size]
 
   claim merges(preview, moved, occupant)
-
-  prove every name in preview.listed {
-    if move.takes(keys_of(name)) and keys_of(rename.after) == move.outcome(keys_of(name)) {
-      moved.is_prefix_of(keys_of(name))
-        and move.outcome(moved) == occupant
-        and (if occupant.is_prefix_of(keys_of(move.from)) { occupant.is_prefix_of(keys_of(name)) })
-    }
-  }
 }

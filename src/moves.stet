@@ -105,14 +105,6 @@ pub fn Preview.new(take move: Move) -> Preview {
   // The branch's own containers stay, even if nothing else in the list lies under them.
   var staying = Directory.new()
   if names.parent(move.from) is some(parent) { _ = staying.insert(parent) }
-  prove every depth in 1..move.from.size {
-    staying.identities.has(keys_of(move.from)[..depth])
-  } by {
-    prove keys_of(move.from[..move.from.size - 1]) == keys_of(move.from)[..move.from.size - 1]
-    prove staying.identities.has(keys_of(move.from)[..move.from.size - 1])
-    prove keys_of(move.from)[..move.from.size - 1][..depth] == keys_of(move.from)[..depth]
-  }
-
   Preview { move, staying }
 }
 
@@ -133,10 +125,8 @@ pub fn Preview.add(edit self, name: Name, take line: Line) {
 
   if @move.apply(name) is some(after) {
     @renames.push(Rename { line, after })
-    prove keys_of(@renames[@renames.size - 1].after) == @move.outcome(keys_of(name))
   } else {
     @staying.add(name, line)
-    prove every entry in old @staying.identities { @staying.identities.has(entry) }
   }
 
   @listed = proof_only(@listed + [name])

@@ -144,12 +144,6 @@ spec fn spelled(symbol: Symbol) -> [u8] {
   }
 }
 
-proof fn decodes_one(symbol: Symbol, text: [u8], rest: [Symbol]) {
-  require is_writable(symbol), decoded(text) == some(rest)
-
-  claim decoded(spelled(symbol) + text) == some([symbol] + rest)
-}
-
 proof fn decodes_spelled(symbols: [Symbol]) {
   claim if every symbol in symbols { is_writable(symbol) } {
     decoded(symbols.flat_map(symbol => spelled(symbol))) == some(symbols)
@@ -158,7 +152,6 @@ proof fn decodes_spelled(symbols: [Symbol]) {
   if symbols.size > 0 and every symbol in symbols { is_writable(symbol) } {
     rest = symbols[1..]
     decodes_spelled(rest)
-    decodes_one(symbols[0], rest.flat_map(symbol => spelled(symbol)), rest)
     prove [symbols[0]] + rest == symbols
   }
 }
