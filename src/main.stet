@@ -80,6 +80,8 @@ fn each_line(file: Path?, handle: fn([u8], Int) fails reading.Error) {
 }
 
 fn each_name(file: Path?, handle: fn(Name, take Line)) {
+  claim if succeeds { is_all_read() }
+
   each_line(file, (text, number) => {
     handle(reading.read_name(text), Line { number, text: symbols.visible(text) })
   })
@@ -136,12 +138,20 @@ fn read_move(container: Str, destination: Destination) -> Move {
   }
 }
 
-fn preview_move(move: Move, file: Path?) -> Answer {
+fn read_preview(move: Move, file: Path?) -> Preview {
   claim if succeeds { is_all_read() }
 
-  // Each name that's read goes into the preview, before the next one is read.
+  // Each name that's read goes into the preview.
   claim before Preview.add(_, added, _) { last reading.read_name returned name and name == added }
   claim if succeeds { Preview.add.calls.size == reading.read_name.calls.size }
+
+  var preview = Preview.new(move)
+  each_name(file, (name, line) => preview.add(name, line))
+  preview
+}
+
+fn preview_move(move: Move, file: Path?) -> Answer {
+  claim if succeeds { is_all_read() }
 
   // The exit code is 0 only if the finished preview has no collisions.
   claim before Preview.add(_, _, _) { Preview.collisions never called }
@@ -149,8 +159,7 @@ fn preview_move(move: Move, file: Path?) -> Answer {
     last Preview.collisions returned found and (result.exit_code == 0) == (found.size == 0)
   }
 
-  var preview = Preview.new(move)
-  each_name(file, (name, line) => preview.add(name, line))
+  preview = read_preview(move, file)
 
   // It's likely a typo or the wrong list, and "no collisions" would pass for an all-clear.
   if preview.renames.is_empty() {
