@@ -66,6 +66,17 @@ fn each_line(file: Path?, handle: fn([u8], Int) fails reading.Error) {
   io.reader_or_stdin(file).each_line(line => {
     number += 1
     if line.trim().is_empty() { return }
+
+    // A name may hold a bare CR, so a list whose lines end in CR alone would pass for one long
+    // name.
+    if line.has('\r') {
+      complain(
+        "line {number}: a line has to end in LF or CR LF, and a CR in a value is written \\0D"
+      )
+      bad_lines += 1
+      return
+    }
+
     handle(line, number) catch e {
       complain("line {number}: {e.describe()}")
       bad_lines += 1

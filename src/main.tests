@@ -72,6 +72,17 @@ test "no command answers around a bad line, wherever it is" with scenarios {
   })
 }
 
+test "lines that end in CR alone are refused, and not read as one name" with scenarios {
+  with_tool(() => {
+    expect untangle(["move", "O=a", "--to", "O=b"], "CN=1,O=a\rCN=1,O=b\rCN=2,O=a") == refuses([
+      `line 1: a line has to end in LF or CR LF, and a CR in a value is written \0D`,
+      "1 line couldn't be read",
+    ])
+
+    expect untangle(["to-path"], `CN=a\0Db` + "\r\n") == prints([`/CN=a\0Db`])
+  })
+}
+
 test "explain lists each level and each of its parts" with scenarios {
   with_tool(() => {
     expect untangle(["explain", `CN=Doe\2c Pat + UID=pd, OU=Sales`]) == prints([
