@@ -185,7 +185,14 @@ fn preview_move(move: Move, file: Path?) -> Answer {
 }
 
 fn run(command: Command) -> Answer {
+  // The answer is only returned, so a refusal can still hold it back.
+  claim never uses Console
+  claim never uses Stdout
+
   claim if succeeds { is_all_read() }
+  claim if succeeds {
+    every Preview.collisions returned found { found.size == 0 or result.exit_code != 0 }
+  }
 
   match command {
     :explain(name) => Answer { output: explaining.explain(name_argument(name)) }
@@ -206,6 +213,9 @@ fn main() -> u8 {
   // Once any text has been refused, no answer is printed.
   claim before io.with_stdout(_) { is_all_read() }
   claim is_all_read() or result == exit_refused
+
+  // A move that has collisions never exits with 0.
+  claim every Preview.collisions returned found { found.size == 0 or result != 0 }
 
   command = cli.read<Command>("untangle") catch e { return cli.report(e) }
   answer = run(command) catch refusal {
