@@ -89,25 +89,44 @@ The exit code is 0 for success or yes, 1 for no or a collision, 2 for input that
 
 Proved, for every input:
 
-- A name or a path that the program writes reads back as exactly the same levels, parts and values,
-  whatever commas, plus signs, slashes or spaces those values hold.
-- Reordering the parts that a plus sign joins never changes which entry a name means.
-- One entry lies under another exactly when it has more levels, and its outer ones match the other's
-  one whole component at a time.
-- Of the names that it's given, a move renames exactly the container and those under it. Each gets
-  the container's new name, and keeps its own inner components untouched.
-- A move never merges two entries of the branch, and is refused if it would put the branch inside
-  itself.
+- **Reading.** A text is accepted exactly when the grammar in src/grammar.stet says that it's a name,
+  and it's read as that name, with nothing dropped but escapes, quotes and outer spaces. That covers
+  quoted values, hex escapes, spaces around separators, and paths.
+- **Levels.** A comma, or a path's slash, makes a level exactly when it's neither escaped nor quoted.
+- **Writing.** A name or a path that the program writes reads back as exactly the same levels, parts
+  and values, whatever commas, plus signs, slashes or spaces those values hold.
+- **Matching.** Two names mean the same entry exactly when, at each level, every part of either one
+  matches a part of the other. So the order of the parts that a plus sign joins never matters. Two
+  parts match exactly when they have the same attribute, by any of its names, and their values are
+  the same folded text or the same binary bytes. Folding printable ASCII loses only its case and its
+  repeated or outer spaces.
+- **Containers.** One entry lies under another exactly when it has more levels, and its outer ones
+  match the other's one whole component at a time.
+- **Renaming.** Of the names that it's given, a move renames exactly the container and those under
+  it. Each gets the container's new name, and keeps its own inner components untouched. A move is
+  refused for going inside itself exactly when it would, whether by `--into` or `--to`.
+- **Collisions.** If a move would give one name to two entries that the list has or implies, a
+  collision is found at that name, and the exit code isn't 0. Each collision that's found is two such
+  entries, and none is found twice.
+- **Lists.** Every name that's read from a list is taken into account. Each entry is held once, with
+  its containers and just its own lines. Once any text has been refused as a name, no answer is
+  printed, and the exit code is 2.
 
-The proofs don't rule out a crash, such as from running out of memory.
+The proofs don't rule out a crash, such as from running out of memory. That the written text is valid
+UTF-8 is checked on every call, and the program stops if it isn't.
 
 Only tested:
 
-- Finding collisions, grouping duplicates and building the tree. They're compared with a plain model
+- That the grammar, and what's written, are what RFC 4514 calls for. The grammar takes as given which
+  words and numbers can be an attribute, and that's compared with the RFC's rule on short texts.
+- Folding any value that isn't all printable ASCII, and finding the text in a `#hex` value. The
+  proofs about matching and collisions hold whatever those two give.
+- Splitting the input into lines, skipping blank ones, and passing each argument to the right place.
+- The text of the reports, including the words "No collisions", the order of the tree and the groups
+  of duplicates. A move's whole report, and the entries of the tree, are compared with plain models
   on generated lists.
-- Reading other programs' spellings, such as quoted values, refusing bad names, and that what's
-  written is what RFC 4514 calls for.
-- Which two parts match, despite case, spaces, Unicode forms and an attribute's other names.
-- Reading lines and arguments, the layout of the reports, and the exit codes.
+- The error messages, and the other exit codes.
+
+Nothing has been compared with a real directory server.
 
 The whole list is kept in memory. A million names take up to 7 seconds and 800 MB.
