@@ -101,6 +101,10 @@ fn each_name(file: Path?, handle: fn(Name, take Line)) {
 fn read_directory(file: Path?) -> Directory {
   claim if succeeds { is_all_read() }
   claim before Directory.add(_, added, _) { last reading.read_name returned name and name == added }
+  claim before reading.read_name(_) {
+    not is_all_read() or Directory.add.calls.size == reading.read_name.calls.size
+  }
+
   claim if succeeds { Directory.add.calls.size == reading.read_name.calls.size }
 
   var entries = Directory.new()
@@ -152,8 +156,12 @@ fn read_move(container: Str, destination: Destination) -> Move {
 fn read_preview(move: Move, file: Path?) -> Preview {
   claim if succeeds { is_all_read() }
 
-  // Each name that's read goes into the preview.
+  // Each name that's read goes into the preview once, before the next is read.
   claim before Preview.add(_, added, _) { last reading.read_name returned name and name == added }
+  claim before reading.read_name(_) {
+    not is_all_read() or Preview.add.calls.size == reading.read_name.calls.size
+  }
+
   claim if succeeds { Preview.add.calls.size == reading.read_name.calls.size }
 
   var preview = Preview.new(move)
