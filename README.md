@@ -90,21 +90,23 @@ The exit code is 0 for success or yes, 1 for no or a collision, 2 for input that
 Proved, for every input:
 
 - **Reading.** A text is accepted exactly when the grammar in src/grammar.stet says that it's a name,
-  and it's read as that name, with nothing dropped but escapes, quotes and outer spaces. That covers
-  quoted values, hex escapes, spaces around separators, and paths.
-- **Levels.** A comma, or a path's slash, makes a level exactly when it's neither escaped nor quoted.
+  and it's read as that name, with no level, part or byte of a value left out. That covers quoted
+  values, hex escapes, spaces around separators, and paths.
+- **Levels.** A name's comma, or a path's slash, makes a level exactly when it's neither escaped nor
+  quoted.
 - **Writing.** A name or a path that the program writes reads back as exactly the same levels, parts
   and values, whatever commas, plus signs, slashes or spaces those values hold.
 - **Matching.** Two names mean the same entry exactly when, at each level, every part of either one
   matches a part of the other. So the order of the parts that a plus sign joins never matters. Two
-  parts match exactly when they have the same attribute, by any of its names, and their values are
-  the same folded text or the same binary bytes. Folding printable ASCII loses only its case and its
-  repeated or outer spaces.
+  parts match exactly when they have the same attribute, by any of its listed names, and their values
+  are the same folded text or the same binary bytes. Folding printable ASCII loses only its case and
+  its repeated or outer spaces.
 - **Containers.** One entry lies under another exactly when it has more levels, and its outer ones
   match the other's one whole component at a time.
 - **Renaming.** Of the names that it's given, a move renames exactly the container and those under
-  it. Each gets the container's new name, and keeps its own inner components untouched. A move is
-  refused for going inside itself exactly when it would, whether by `--into` or `--to`.
+  it. Each gets the container's new name, and keeps its own inner components untouched. A move never
+  merges two entries of the branch. It's refused for going inside itself exactly when it would,
+  whether by `--into` or `--to`.
 - **Collisions.** If a move would give one name to two entries that the list has or implies, a
   collision is found at that name, and the exit code isn't 0. Each collision that's found is two such
   entries, and none is found twice.
@@ -121,7 +123,8 @@ Only tested:
   words and numbers can be an attribute, and that's compared with the RFC's rule on short texts.
 - Folding any value that isn't all printable ASCII, and finding the text in a `#hex` value. The
   proofs about matching and collisions hold whatever those two give.
-- Splitting the input into lines, skipping blank ones, and passing each argument to the right place.
+- Splitting the input into lines and skipping blank ones, and that each command passes the right
+  arguments and results from one proved step to the next.
 - The text of the reports, including the words "No collisions", the order of the tree and the groups
   of duplicates. A move's whole report, and the entries of the tree, are compared with plain models
   on generated lists.
