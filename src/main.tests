@@ -83,6 +83,25 @@ test "lines that end in CR alone are refused, and not read as one name" with sce
   })
 }
 
+const has_line_break =
+  `a name has to be on one line, and a line break in a value needs a hex escape, such as \0A`
+
+// A shell gives such an argument for "$(grep Pat staff)" when two lines match.
+test "two names in one argument are refused, and not read as one" with scenarios {
+  with_tool(() => {
+    expect untangle(["under", "CN=a,DC=org\nCN=b,DC=com", "DC=com"])
+      == refuses([`'CN=a,DC=org\0ACN=b,DC=com': ` + has_line_break])
+  })
+}
+
+test "Unicode's line separator can't hide a collision" with scenarios {
+  with_tool(() => {
+    listed = "CN=1,O=a\u{2028}CN=1,O=b\u{2028}CN=2,O=a"
+    expect untangle(["move", "O=a", "--to", "O=b"], listed)
+      == refuses(["line 1: {has_line_break}", "1 line couldn't be read"])
+  })
+}
+
 test "explain lists each level and each of its parts" with scenarios {
   with_tool(() => {
     expect untangle(["explain", `CN=Doe\2c Pat + UID=pd, OU=Sales`]) == prints([
