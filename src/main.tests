@@ -102,6 +102,46 @@ test "Unicode's line separator can't hide a collision" with scenarios {
   })
 }
 
+test "no command takes a line break in any name, unless it's escaped" with scenarios {
+  (ending, escaped) = each([
+    ("\n", `\0A`),
+    ("\u{b}", `\0B`),
+    ("\u{c}", `\0C`),
+    ("\r", `\0D`),
+    ("\u{85}", `\C2\85`),
+    ("\u{2028}", `\E2\80\A8`),
+    ("\u{2029}", `\E2\80\A9`),
+  ])
+
+  broken = "/O=a{ending}b"
+  with_tool(() => {
+    for command in [
+      "explain NAME",
+      "to-path O=a NAME",
+      "to-name NAME",
+      "same NAME O=a",
+      "same O=a NAME",
+      "under NAME O=a",
+      "under O=a NAME",
+      "move NAME --to O=b",
+      "move O=a --to NAME",
+      "move O=a --into NAME",
+    ] {
+      arguments = command.words().map(word => if word == "NAME" { broken[..] } else { word })
+      expect untangle(arguments, "O=a") == refuses(["'/O=a{escaped}b': {has_line_break}"])
+    }
+
+    // In a list, an LF just ends the line.
+    for command in ["to-path", "to-name", "duplicates", "tree", "move O=a --to O=b"] {
+      if ending == "\n" { break }
+      expect run_command(command, lines(["/O=a", broken]))
+        == refuses(["line 2: {has_line_break}", "1 line couldn't be read"])
+    }
+
+    expect untangle(["to-name", "/O=a{escaped}b"]) == prints(["O=a{escaped}b"])
+  })
+}
+
 test "explain lists each level and each of its parts" with scenarios {
   with_tool(() => {
     expect untangle(["explain", `CN=Doe\2c Pat + UID=pd, OU=Sales`]) == prints([

@@ -84,6 +84,13 @@ pub fn write(symbols: [Symbol]) -> List<u8> {
   text
 }
 
+// Returns true if the text has any of the characters that end a line in Unicode: LF, VT, FF, CR,
+// NEL, and the separators of lines and paragraphs.
+pub fn has_line_break(text: [u8]) -> Bool {
+  text.any(byte => byte is 0x0a..=0x0d)
+    or ["\u{85}", "\u{2028}", "\u{2029}"].any(ending => text.contains(ending))
+}
+
 // Returns true for a character that a terminal would act on, or that a reader would overlook or
 // take for a plain space.
 fn is_hidden(c: Char) -> Bool {
