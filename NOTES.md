@@ -25,8 +25,9 @@
 - `to-name` refuses text that doesn't start with a slash.
 - The empty name and the path `/` are refused. An empty value is allowed.
 - Blank lines are skipped. Every bad line is reported, and then there's no answer at all.
-- A list's lines end in LF or CR LF. A line with any other CR is refused, although RFC 4514 allows
-  one in a value, since it more likely joins several names. Write it as `\0D`.
+- A list's lines end in LF or CR LF. A line or an argument with any other line break (LF, VT, FF, CR,
+  U+0085, U+2028 or U+2029) is refused, although RFC 4514 allows one in a value, since it more likely
+  joins several names. Write it as a hex escape, such as `\0A`.
 - Values match regardless of case, Unicode form, invisible characters, and repeated or outer spaces.
 - An attribute matches regardless of case. The common ones also match their long names and numbers,
   as `CN`, `commonName` and `2.5.4.3` do. src/matching.stet has the list.

@@ -89,9 +89,10 @@ The exit code is 0 for success or yes, 1 for no or a collision, 2 for input that
 
 Proved, for every input:
 
-- **Reading.** A text is accepted exactly when the grammar in src/grammar.stet says that it's a name,
-  and it's read as that name, with no level, part or byte of a value left out. That covers quoted
-  values, hex escapes, spaces around separators, and paths.
+- **Reading.** Text with a line break in it is never read as a name. Any other is accepted exactly
+  when the grammar in src/grammar.stet says that it's a name, and it's read as that name, with no
+  level, part or byte of a value left out. That covers quoted values, hex escapes, spaces around
+  separators, and paths.
 - **Levels.** A name's comma, or a path's slash, makes a level exactly when it's neither escaped nor
   quoted.
 - **Writing.** A name or a path that the program writes reads back as exactly the same levels, parts
@@ -123,6 +124,8 @@ Only tested:
   words and numbers can be an attribute, and that's compared with the RFC's rule on short texts.
 - Folding any value that isn't all printable ASCII, and finding the text in a `#hex` value. The
   proofs about matching and collisions hold whatever those two give.
+- Which characters are line breaks, and that the program escapes each one that it writes. Without
+  that, it would refuse its own output.
 - Splitting the input into lines and skipping blank ones, and that each command passes the right
   arguments and results from one proved step to the next.
 - The text of the reports, including the words "No collisions", the order of the tree and the groups

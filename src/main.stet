@@ -45,14 +45,19 @@ const exit_output_lost: u8 = 3
 
 // No text has been refused so far.
 spec fn is_all_read() -> Bool {
-  reading.read_name never failed and reading.read_path never failed
+  reading.check_one_line never failed
+    and reading.read_name never failed
+    and reading.read_path never failed
 }
 
 fn complain(message: Str) { io.print_error("untangle: {message}") }
 
 fn read_argument<T: Owned>(argument: Str, read: fn([u8]) -> T fails reading.Error) -> T {
   text = system.raw_name_bytes(argument)
-  read(text) catch e {
+  {
+    reading.check_one_line(text)
+    read(text)
+  } catch e {
     fail Refusal { message: "'{symbols.visible(text)}': {e.describe()}" }
   }
 }
@@ -67,17 +72,10 @@ fn each_line(file: Path?, handle: fn([u8], Int) fails reading.Error) {
     number += 1
     if line.trim().is_empty() { return }
 
-    // A name may hold a bare CR, so a list whose lines end in CR alone would pass for one long
-    // name.
-    if line.has('\r') {
-      complain(
-        "line {number}: a line has to end in LF or CR LF, and a CR in a value is written \\0D"
-      )
-      bad_lines += 1
-      return
-    }
-
-    handle(line, number) catch e {
+    {
+      reading.check_one_line(line)
+      handle(line, number)
+    } catch e {
       complain("line {number}: {e.describe()}")
       bad_lines += 1
     }

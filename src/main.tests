@@ -7,6 +7,9 @@ const pat = `CN=Doe\, Pat,OU=Sales,DC=example,DC=com`
 const sales = "OU=Sales,DC=example,DC=com"
 const pat_path = "/DC=com/DC=example/OU=Sales/CN=Doe, Pat"
 
+const has_line_break =
+  `a name has to be on one line, and a line break in a value needs a hex escape, such as \0A`
+
 const staff: [Str] = [
   `CN=Doe\, Pat,OU=Sales,DC=example,DC=com`,
   `CN=Lee+UID=7,OU=Field,DC=example,DC=com`,
@@ -74,17 +77,12 @@ test "no command answers around a bad line, wherever it is" with scenarios {
 
 test "lines that end in CR alone are refused, and not read as one name" with scenarios {
   with_tool(() => {
-    expect untangle(["move", "O=a", "--to", "O=b"], "CN=1,O=a\rCN=1,O=b\rCN=2,O=a") == refuses([
-      `line 1: a line has to end in LF or CR LF, and a CR in a value is written \0D`,
-      "1 line couldn't be read",
-    ])
+    expect untangle(["move", "O=a", "--to", "O=b"], "CN=1,O=a\rCN=1,O=b\rCN=2,O=a")
+      == refuses(["line 1: {has_line_break}", "1 line couldn't be read"])
 
     expect untangle(["to-path"], `CN=a\0Db` + "\r\n") == prints([`/CN=a\0Db`])
   })
 }
-
-const has_line_break =
-  `a name has to be on one line, and a line break in a value needs a hex escape, such as \0A`
 
 // A shell gives such an argument for "$(grep Pat staff)" when two lines match.
 test "two names in one argument are refused, and not read as one" with scenarios {

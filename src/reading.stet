@@ -10,6 +10,7 @@ import ./symbols { Symbol }
 
 pub table Mistake | message: Str {
   empty_name      | "the name is empty"
+  line_break      | "a name has to be on one line, and a line break in a value needs a hex escape, such as \\0A"
   not_a_path      | "a path has to start with a slash"
   empty_part      | "a separator has nothing on one side of it"
   bad_escape      | "a backslash needs a special character or two hex digits after it"
@@ -27,6 +28,13 @@ pub data Error { mistake: Mistake, place: Text = "" }
 
 pub fn Error.describe(self) -> Text {
   if @place.is_empty() { @mistake.message } else { "at '{@place}': {@mistake.message}" }
+}
+
+// RFC 4514 allows a bare line break in a value, but then several names would pass for one long one.
+pub fn check_one_line(text: [u8]) {
+  claim fails == symbols.has_line_break(text)
+
+  if symbols.has_line_break(text) { fail Error { mistake: :line_break } }
 }
 
 // Reads either notation. No attribute starts with a slash, so they can't be confused.

@@ -22,11 +22,18 @@ fn expect_round_trip(values: [[Value]]) {
   for written in [write_name(name), write_path(name)] {
     expect read_name(written) == name
     for c in written.chars { expect not c.is_unsafe_to_print() }
+    expect not symbols.has_line_break(written)
   }
 }
 
 test "a written name or path reads back, and is safe to print" (values: List<List<Value>>) {
   expect_round_trip(values.map(level => level[..]))
+}
+
+// Otherwise the program would refuse its own output.
+test "every line break is written as an escape" {
+  ending = each("\n", "\u{b}", "\u{c}", "\r", "\u{85}", "\u{2028}", "\u{2029}")
+  expect_round_trip([[Value.text(ending), Value.text("é{ending}é")]])
 }
 
 test "every value of up to three awkward characters reads back" {
