@@ -23,6 +23,9 @@ expect same("L=Straße", "L=STRASSE")
 expect same("CN=㎒", "CN=mhz")
 expect same("CN=\u{1fb4}", "CN=α\u{345}\u{301}")
 
+// An accent that stands alone, as many people type for an apostrophe, has no space in it.
+expect not same("CN=Jan van ´t Hof", "CN=Jan van´t Hof")
+
 test "every kind of space counts as one plain space" {
   for c in chars_in(0, 0x3001).filter(c => c.is_space()) { expect fold("{c}a{c}{c}b{c}") == "a b" }
 }
