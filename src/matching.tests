@@ -30,6 +30,20 @@ test "every kind of space counts as one plain space" {
   for c in chars_in(0, 0x3001).filter(c => c.is_space()) { expect fold("{c}a{c}{c}b{c}") == "a b" }
 }
 
+test "a single space between visible characters always counts, and further ones never do" {
+  for c in chars_in(0x21, 0x3400) + chars_in(0xf900, 0x1_0000) {
+    if c.is_space() or is_invisible(c) { continue }
+    expect fold("a{c}b") != fold("a {c}b")
+    expect fold("a{c}b") != fold("a{c} b")
+    expect fold("a{c} b") == fold(" a{c}   b ")
+
+    // A combining mark would take the last space as the thing that it's drawn on.
+    if unicode.category(unicode.nfkd("{c}").char_list()[0]).label.starts_with("M") { continue }
+    expect fold("a {c}b") == fold("a   {c}b")
+    expect fold("{c}b") == fold("  {c}b")
+  }
+}
+
 fn chars_in(first: u32, end: u32) -> List<Char> {
   List.filled_by(end - first, at => Char.of(u32(first + at)) else panic("not a character"))
 }
