@@ -28,7 +28,8 @@
 - A list's lines end in LF or CR LF. A line or an argument with any other line break (LF, VT, FF, CR,
   U+0085, U+2028 or U+2029) is refused, although RFC 4514 allows one in a value, since it more likely
   joins several names. Write it as a hex escape, such as `\0A`.
-- Values match regardless of case, Unicode form, invisible characters, and repeated or outer spaces.
+- Values match regardless of case, Unicode form, invisible characters, and repeated or outer spaces. A
+  space that carries a combining mark is the same as that accent standing alone, and always counts.
 - An attribute matches regardless of case. The common ones also match their long names and numbers,
   as `CN`, `commonName` and `2.5.4.3` do. src/matching.stet has the list.
 - A `#hex` value that encodes a UTF-8, ASCII or BMP string matches that text. Any other matches only

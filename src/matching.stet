@@ -115,7 +115,32 @@ fn fold(text: Str) -> Text {
   claim if is_printable_ascii(text) { result == text.lower_ascii().word_list().join(" ") }
 
   kept = significant(text)
-  decompose(fold_case(decompose(fold_case(unicode.nfd(kept))))).words().list().join(" ")
+  folded = decompose(fold_case(decompose(fold_case(unicode.nfd(kept)))))
+  protect_lone_accents(folded).words().list().join(" ")
+}
+
+// An accent that stands alone, such as ´, decomposes to a space and a combining mark. That space
+// doesn't separate words, so it's made a no-break space, which decomposed text never has.
+fn protect_lone_accents(text: Str) -> Text {
+  claim if is_printable_ascii(text) { result == text }
+
+  if text.is_ascii() { return text }
+
+  var protected = ""
+  for c in text.chars {
+    if protected.ends_with(" ") and is_mark(c) {
+      protected.truncate(protected.size - 1)
+      protected.push_char('\u{a0}')
+    }
+
+    protected.push_char(c)
+  }
+
+  protected
+}
+
+fn is_mark(c: Char) -> Bool {
+  unicode.category(c) is :nonspacing_mark | :spacing_mark | :enclosing_mark
 }
 
 spec fn is_printable_ascii(text: [u8]) -> Bool {

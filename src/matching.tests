@@ -33,7 +33,9 @@ test "every kind of space counts as one plain space" {
 test "a single space between visible characters always counts, and further ones never do" {
   for c in chars_in(0x21, 0x3400) + chars_in(0xf900, 0x1_0000) {
     if c.is_space() or is_invisible(c) { continue }
-    expect fold("a{c}b") != fold("a {c}b")
+
+    // RFC 4518's case folding turns this one character into a real space and an iota.
+    expect (fold("a{c}b") == fold("a {c}b")) == (c == '\u{37a}')
     expect fold("a{c}b") != fold("a{c} b")
     expect fold("a{c} b") == fold(" a{c}   b ")
 
