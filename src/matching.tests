@@ -26,6 +26,9 @@ expect same("CN=\u{1fb4}", "CN=α\u{345}\u{301}")
 // An accent that stands alone, as many people type for an apostrophe, has no space in it.
 expect not same("CN=Jan van ´t Hof", "CN=Jan van´t Hof")
 
+// Rich text leaves U+FFFC behind where it had a picture.
+expect same("CN=Pat", each("CN=Pat\u{fffc}", "CN=P\u{1806}at"))
+
 test "every kind of space counts as one plain space" {
   for c in chars_in(0, 0x3001).filter(c => c.is_space()) { expect fold("{c}a{c}{c}b{c}") == "a b" }
 }

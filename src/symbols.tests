@@ -23,6 +23,7 @@ test "every byte can be escaped and read back" {
 
 expect visible(`Zoë \, 李`) == `Zoë \, 李`
 expect visible("a\u{1b}[2J\u{a0}\u{200b}\u{202e}") == `a\1B[2J\C2\A0\E2\80\8B\E2\80\AE`
+expect visible("a\u{fff9}\u{fffc}") == `a\EF\BF\B9\EF\BF\BC`
 expect visible([0xc3, 0xa9, 0xa9, 0xc3]) == `é\A9\C3`
 
 test "any bytes can be shown safely" (text: List<u8>) {
