@@ -1,4 +1,5 @@
 import ./reading { read_name }
+import ./symbols
 
 fn same(first: Str, second: Str) -> Bool { is_same(read_name(first), read_name(second)) }
 
@@ -28,6 +29,40 @@ expect not same("CN=Jan van ´t Hof", "CN=Jan van´t Hof")
 
 // Rich text leaves U+FFFC behind where it had a picture.
 expect same("CN=Pat", each("CN=Pat\u{fffc}", "CN=P\u{1806}at"))
+
+// These ranges are those of RFC 4518, section 2.2.
+test "whatever the RFC maps to nothing is ignored" {
+  (first, last) = each([
+    (0x00, 0x08),
+    (0x0e, 0x1f),
+    (0x7f, 0x84),
+    (0x86, 0x9f),
+    (0xad, 0xad),
+    (0x34f, 0x34f),
+    (0x6dd, 0x6dd),
+    (0x70f, 0x70f),
+    (0x1806, 0x1806),
+    (0x180b, 0x180e),
+    (0x200b, 0x200f),
+    (0x202a, 0x202e),
+    (0x2060, 0x2063),
+    (0x206a, 0x206f),
+    (0xfe00, 0xfe0f),
+    (0xfeff, 0xfeff),
+    (0xfff9, 0xfffc),
+    (0x1d173, 0x1d17a),
+    (0xe0001, 0xe0001),
+    (0xe0020, 0xe007f),
+  ])
+
+  for c in chars_in(u32(first), u32(last + 1)) { expect fold("{c}a{c}b{c}") == "ab" }
+}
+
+test "whatever matching ignores is printed as an escape" {
+  for c in chars_in(0, 0xd800) + chars_in(0xe000, 0x2_0000) + chars_in(0xe_0000, 0xe_1000) {
+    if c != ' ' and fold("{c}").is_empty() { expect symbols.visible("{c}").starts_with(`\`) }
+  }
+}
 
 test "every kind of space counts as one plain space" {
   for c in chars_in(0, 0x3001).filter(c => c.is_space()) { expect fold("{c}a{c}{c}b{c}") == "a b" }
