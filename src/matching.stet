@@ -5,6 +5,7 @@ import codec
 import unicode
 import ./ber
 import ./names { Attribute, Component, Name, Part, Value }
+import ./symbols { is_invisible }
 
 // Two components name the same level exactly when their keys are equal.
 pub type Key = List<Text>
@@ -173,10 +174,4 @@ fn significant(text: Str) -> Text {
   }
 
   kept
-}
-
-fn is_invisible(c: Char) -> Bool {
-  claim if c is ' '..='~' { not result }
-
-  unicode.category(c) is :control | :format or unicode.is_default_ignorable(c)
 }

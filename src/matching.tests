@@ -1,5 +1,4 @@
 import ./reading { read_name }
-import ./symbols
 
 fn same(first: Str, second: Str) -> Bool { is_same(read_name(first), read_name(second)) }
 

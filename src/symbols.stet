@@ -95,7 +95,17 @@ pub fn has_line_break(text: [u8]) -> Bool {
 // take for a plain space.
 fn is_hidden(c: Char) -> Bool {
   if c is ' '..='~' { return false }
-  c.is_unsafe_to_print() or c.is_space() or unicode.is_default_ignorable(c)
+  c.is_unsafe_to_print() or c.is_space() or is_invisible(c)
+}
+
+// Returns true for a character that matching ignores. RFC 4518 adds the last two: a Mongolian soft
+// hyphen, and what rich text leaves in place of a picture.
+pub fn is_invisible(c: Char) -> Bool {
+  claim if c is ' '..='~' { not result }
+
+  unicode.category(c) is :control | :format
+    or unicode.is_default_ignorable(c)
+    or c is '\u{1806}' | '\u{fffc}'
 }
 
 // Returns true if the byte at `at` belongs to a hidden character, or to no valid one.
