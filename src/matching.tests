@@ -125,6 +125,9 @@ expect not same("CN=a+UID=b", each("CN=b+UID=a", "CN=a", `CN=a\+UID=b`))
 
 expect same("CN=pat", each("CN=#0C03506174", "2.5.4.3=#1303504154"))
 
+// Java wrote the first name, and OpenSSL the second, for one certificate's subject.
+expect same("2.5.4.4=#1403446fe9", `SN=Do\C3\A9`)
+
 // An encoded value isn't the text of its digits.
 expect same("CN=#04014A", "cn=#04014a")
 expect not same("CN=#04014A", each(`CN=\#04014A`, "CN=04014A", "CN=#04016A"))
