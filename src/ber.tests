@@ -9,6 +9,33 @@ expect text_in_hex("120137") == "7"
 expect text_in_hex("0c00") == ""
 expect text_in_hex("0c820100" + "61".repeat(256)) == "a".repeat(256)
 
+// These are all five choices of X.520's DirectoryString. Each has a tag, a number of bytes for each
+// character, and a first code point that it can't hold. UTF-8's size varies.
+table Kind  | tag: u8 | width: Int | end: Int {
+  printable | 0x13    | 1          | 0x80
+  teletex   | 0x14    | 1          | 0x100
+  bmp       | 0x1e    | 2          | 0x1_0000
+  universal | 0x1c    | 4          | 0x11_0000
+  utf8      | 0x0c    | 0          | 0x11_0000
+}
+
+fn encode(text: Str, kind: Kind) -> List<u8> {
+  bytes = if kind is :utf8 {
+    copy text.bytes
+  } else {
+    text.char_list().flat_map(c => u32(c).be_bytes().last_items(kind.width).list())
+  }
+
+  concat([[kind.tag, 0x84], u32(bytes.size).be_bytes(), bytes])
+}
+
+test "text is found in every kind of string that a directory can hold it in" (chars: List<Char>) {
+  kind = each(Kind.all)
+  text =
+    (chars + ['a', 'é', 'ÿ', '李', '😀']).filter(c => Int(c) < kind.end).map(c => "{c}").join("")
+  expect text_in(encode(text, kind)) == text
+}
+
 // An octet string isn't text.
 expect text_in_hex("04024869") is none
 
