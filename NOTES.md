@@ -32,8 +32,8 @@
   space that carries a combining mark is the same as that accent standing alone, and always counts.
 - An attribute matches regardless of case. The common ones also match their long names and numbers,
   as `CN`, `commonName` and `2.5.4.3` do. src/matching.stet has the list.
-- A `#hex` value that encodes a UTF-8, ASCII or BMP string matches that text. Any other matches only
-  the same bytes.
+- A `#hex` value that encodes a UTF-8, ASCII, Teletex, BMP or Universal string matches that text.
+  Teletex is taken as Latin-1. Any other, such as an octet string, matches only the same bytes.
 - A part that's repeated in a component counts once in a comparison.
 - An entry doesn't lie under itself.
 - Converting keeps case, attributes' spellings and the order of parts.

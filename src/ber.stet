@@ -4,8 +4,10 @@
 const utf8_string = 0x0c
 const numeric_string = 0x12
 const printable_string = 0x13
+const teletex_string = 0x14
 const ia5_string = 0x16
 const visible_string = 0x1a
+const universal_string = 0x1c
 const bmp_string = 0x1e
 
 // Returns none unless the bytes are exactly one valid string, of one of the kinds above.
@@ -15,7 +17,9 @@ pub fn text_in(encoding: [u8]) -> Text? {
     ber.utf8_string => try bytes.utf8()
     ber.numeric_string | ber.printable_string | ber.ia5_string | ber.visible_string
       if bytes.is_ascii() => try bytes.utf8()
-    ber.bmp_string => from_bmp(bytes)
+    ber.teletex_string => from_code_points(bytes, 1)  // Java and OpenSSL both take it as Latin-1.
+    ber.bmp_string => from_code_points(bytes, 2)
+    ber.universal_string => from_code_points(bytes, 4)
     else => none
   }
 }
@@ -37,9 +41,18 @@ fn contents(encoding: [u8]) -> [u8]? {
   if start > 2 and encoding.size - start == length { encoding[start..] } else { none }
 }
 
-// Each character takes two bytes, and there are no surrogate pairs.
-fn from_bmp(bytes: [u8]) -> Text? {
+// Each character takes `width` bytes, and there are no surrogate pairs.
+fn from_code_points(bytes: [u8], width: Int) -> Text? {
+  require 1 <= width <= 4
+
+  if bytes.size % width != 0 { return none }
+
   var text = ""
-  for pair in bytes.chunks(2) { text.push_char(try Char.of(try pair.be16(0))) }
+  for group in bytes.chunks(width) {
+    var code: u32 = 0
+    for byte in group { code = code * 256 + byte }
+    text.push_char(try Char.of(code))
+  }
+
   text
 }

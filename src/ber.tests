@@ -45,5 +45,6 @@ expect text_in_hex("0c89ffffffffffffffffff48") is none
 
 // The contents aren't valid for their kind.
 expect text_in_hex(each("0c01e9", "1302c3a9", "1e03004800", "1e02d800")) is none
+expect text_in_hex(each("1c020048", "1c040000d800", "1c0400110000", "1c04ffffffff")) is none
 
 test "any bytes can be tried" (encoding: List<u8>) { _ = text_in(encoding) }
