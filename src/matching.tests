@@ -128,6 +128,25 @@ expect same("CN=pat", each("CN=#0C03506174", "2.5.4.3=#1303504154"))
 // Java wrote the first name, and OpenSSL the second, for one certificate's subject.
 expect same("2.5.4.4=#1403446fe9", `SN=Do\C3\A9`)
 
+test "one subject is the same in each form that Java and OpenSSL print" {
+  expect same(
+    "mail=a@b,name=n,postalCode=1,businessCategory=b,description=d,pseudonym=p,"
+      + "dnQualifier=q,generationQualifier=Jr,initials=PD,title=R&D,organizationIdentifier=o",
+    each(
+      "rfc822Mailbox=a@b,name=n,postalCode=1,businessCategory=b,description=d,pseudonym=p,"
+        + "dnQualifier=q,generationQualifier=Jr,initials=PD,title=R&D,organizationIdentifier=o",
+      "0.9.2342.19200300.100.1.3=#1603614062,2.5.4.41=#13016e,2.5.4.17=#130131,2.5.4.15=#130162,"
+        + "2.5.4.13=#130164,2.5.4.65=#130170,2.5.4.46=#130171,2.5.4.44=#13024a72,"
+        + "2.5.4.43=#13025044,2.5.4.12=#1403522644,2.5.4.97=#13016f",
+      "OID.0.9.2342.19200300.100.1.3=a@b, OID.2.5.4.41=n, OID.2.5.4.17=1, OID.2.5.4.15=b, "
+        + "OID.2.5.4.13=d, OID.2.5.4.65=p, DNQ=q, GENERATION=Jr, INITIALS=PD, T=R&D, OID.2.5.4.97=o",
+    ),
+  )
+}
+
+// These are two attributes, with different numbers.
+expect not same("mail=a@b", "emailAddress=a@b")
+
 // An encoded value isn't the text of its digits.
 expect same("CN=#04014A", "cn=#04014a")
 expect not same("CN=#04014A", each(`CN=\#04014A`, "CN=04014A", "CN=#04016A"))
