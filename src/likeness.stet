@@ -82,8 +82,19 @@ spec fn standard(attribute: Attribute) -> Str {
     "street" | "streetaddress" => "2.5.4.9"
     "o" | "organizationname" => "2.5.4.10"
     "ou" | "organizationalunitname" => "2.5.4.11"
+    "t" | "title" => "2.5.4.12"
+    "description" => "2.5.4.13"
+    "businesscategory" => "2.5.4.15"
+    "postalcode" => "2.5.4.17"
+    "name" => "2.5.4.41"
     "gn" | "givenname" => "2.5.4.42"
+    "initials" => "2.5.4.43"
+    "generation" | "generationqualifier" => "2.5.4.44"
+    "dnq" | "dnqualifier" => "2.5.4.46"
+    "pseudonym" => "2.5.4.65"
+    "organizationidentifier" => "2.5.4.97"
     "uid" | "userid" => "0.9.2342.19200300.100.1.1"
+    "mail" | "rfc822mailbox" => "0.9.2342.19200300.100.1.3"
     "dc" | "domaincomponent" => "0.9.2342.19200300.100.1.25"
     "e" | "email" | "emailaddress" => "1.2.840.113549.1.9.1"
     else => spelling
