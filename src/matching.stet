@@ -94,8 +94,19 @@ table short_name(spelling: Str) -> Str? {
   "streetaddress" or "2.5.4.9"              => "street"
   "organizationname" or "2.5.4.10"          => "o"
   "organizationalunitname" or "2.5.4.11"    => "ou"
+  "t" or "2.5.4.12"                         => "title"
+  "2.5.4.13"                                => "description"
+  "2.5.4.15"                                => "businesscategory"
+  "2.5.4.17"                                => "postalcode"
+  "2.5.4.41"                                => "name"
   "gn" or "2.5.4.42"                        => "givenname"
+  "2.5.4.43"                                => "initials"
+  "generation" or "2.5.4.44"                => "generationqualifier"
+  "dnq" or "2.5.4.46"                       => "dnqualifier"
+  "2.5.4.65"                                => "pseudonym"
+  "2.5.4.97"                                => "organizationidentifier"
   "userid" or "0.9.2342.19200300.100.1.1"   => "uid"
+  "rfc822mailbox" or "0.9.2342.19200300.100.1.3" => "mail"
   "domaincomponent" or "0.9.2342.19200300.100.1.25" => "dc"
   "e" or "email" or "1.2.840.113549.1.9.1"  => "emailaddress"
   else                                      => none
