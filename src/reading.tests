@@ -60,6 +60,9 @@ expect mistake_in(['C', 'N', '=', 0xe9]) == :not_utf8
 
 expect read_name("CN=Doe, Pat,OU=Sales") fails Error { mistake: :no_equals, place: "Pat" }
 
+// Windows' dsquery puts quotes around each whole name.
+expect read_name(`"CN=Pat,DC=com"`) fails Error { mistake: :no_equals, place: `"CN=Pat,DC=com"` }
+
 test "a path starts at the outermost container, and only a bare slash is a level" {
   expect read_path(each(`/OU=A\/B/CN=Doe, Pat <x>;`, ` / OU = "A/B" / CN=Doe\, Pat <x>; `))
     == [[part("OU", "A/B")], [part("CN", "Doe, Pat <x>;")]]
