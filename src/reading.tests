@@ -63,6 +63,25 @@ expect read_name("CN=Doe, Pat,OU=Sales") fails Error { mistake: :no_equals, plac
 // Windows' dsquery puts quotes around each whole name.
 expect read_name(`"CN=Pat,DC=com"`) fails Error { mistake: :no_equals, place: `"CN=Pat,DC=com"` }
 
+test "a mistake's place is the first bad part, just as it was written" (value: Text) {
+  spelled = each(
+    value.bytes.map(byte => `\` + Int(byte).hex(2)).join("") + `\ `,
+    `"` + value.replace(`\`, `\\`).replace(`"`, `\"`) + `, é"`,
+  )
+
+  good = "CN={spelled}"
+  bad = each(spelled, "C N={spelled}", "CN=#{spelled}", "CN={spelled}\"x\"", "CN={spelled}\\ff")
+  for text in [
+    bad,
+    " {good} , {bad} , x",
+    "{good},{good}+{bad}+x",
+    "/{bad}",
+    " / {good}+{good}/  {bad}  /x",
+  ] {
+    expect read_name(text) fails Error { place, .. } and place == symbols.visible(bad)
+  }
+}
+
 test "a path starts at the outermost container, and only a bare slash is a level" {
   expect read_path(each(`/OU=A\/B/CN=Doe, Pat <x>;`, ` / OU = "A/B" / CN=Doe\, Pat <x>; `))
     == [[part("OU", "A/B")], [part("CN", "Doe, Pat <x>;")]]
