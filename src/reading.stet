@@ -65,11 +65,33 @@ pub fn read_name(text: [u8]) -> Name {
   written = trim(read_symbols(text))
   if written.is_empty() { fail Error { mistake: :empty_name } }
 
-  if written[0] == :bare('/') {
-    read_components(written[1..], :path)
-  } else {
-    read_components(written, :distinguished).reversed()
+  notation: Notation = if written[0] == :bare('/') { :path } else { :distinguished }
+  match notation {
+    :path => read_components(written[1..], notation)
+    :distinguished => read_components(written, notation).reversed()
+  } catch mistake {
+    fail Error { mistake, place: symbols.visible(first_bad_part(text, notation)) }
   }
+}
+
+// Returns the part just as it was written, which its symbols alone don't tell.
+fn first_bad_part(text: [u8], notation: Notation) -> [u8] {
+  written = symbols.read(text) catch _ { panic("the text has been decoded once already") }
+  parts = written.split_where(symbol => symbol == :bare('+') or symbol == :bare(notation.separator))
+  var start = 0
+  for index, part in parts {
+    // What comes before a path's first slash isn't a part.
+    if index > 0 or notation is :distinguished {
+      _ = read_part(part, notation) catch _ {
+        first = start + (part.find_where(symbol => symbol != :bare(' ')) else 0)
+        return symbols.source(text, first, first + trim(part).size)
+      }
+    }
+
+    start += part.size + 1
+  }
+
+  panic("a part was refused")
 }
 
 // Reads only a path. Without its first slash, `DC=com/DC=example` would be one component of a name.
@@ -111,9 +133,7 @@ fn read_component(written: [Symbol], notation: Notation) -> Component {
 
   claim if succeeds { grammar.means_component(written, result, notation) }
 
-  split(written, '+').map(part => read_part(part, notation) catch mistake {
-    fail Error { mistake, place: symbols.visible(symbols.write(trim(part))) }
-  })
+  split(written, '+').map(part => read_part(part, notation))
 }
 
 fn read_part(written: [Symbol], notation: Notation) -> Part {

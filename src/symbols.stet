@@ -58,6 +58,20 @@ pub fn read(text: [u8]) -> List<Symbol> {
   symbols
 }
 
+// Returns the piece of `text` that `read` turned into the symbols from `start` up to `end`.
+pub fn source(text: [u8], start: Int, end: Int) -> [u8] {
+  text[offset_of(text, start)..offset_of(text, end)]
+}
+
+fn offset_of(text: [u8], symbol: Int) -> Int {
+  var at = 0
+  for _ in 0..symbol {
+    at += if text[at] == '\\' { (read_escape(text[at..]) else panic("it was read")).1 } else { 1 }
+  }
+
+  at
+}
+
 fn hex_digit(number: Int) -> u8 {
   require 0 <= number < 16
 
