@@ -1,7 +1,7 @@
 // These tests run the real main on a simulated machine.
 import shlex
 import server/scenarios { CommandResult, run_command, start_command }
-import ./ticket_model { Ticket }
+import ./ticket_model { Outcome, Ticket }
 
 const pat = `CN=Doe\, Pat,OU=Sales,DC=example,DC=com`
 const sales = "OU=Sales,DC=example,DC=com"
@@ -50,6 +50,15 @@ test "with no operand, the lines of standard input are converted" with scenarios
     expect untangle(["to-path"], "\u{feff}{pat}\r\n \r\nO=a") == prints([pat_path, "/O=a"])
     expect untangle(["to-name"], "{pat_path}\n") == prints([pat])
     expect untangle(["to-name"], "") == prints([])
+  })
+}
+
+test "even the shortest line is read or refused, and not skipped" with scenarios {
+  with_tool(() => {
+    expect untangle(["to-path"], "O=\n") == prints(["/O="])
+    for text in ["x", "#", "=", "/", "# O=a", "\u{a0}"] {
+      expect untangle(["to-path"], lines(["O=a", text])).exit_code == 2
+    }
   })
 }
 
@@ -162,6 +171,29 @@ test "same and under answer by their exit codes too" with scenarios {
   })
 }
 
+test "same and under agree with the model" (ticket: Ticket) with scenarios {
+  with_tool(() => {
+    for first in ticket.some_names() {
+      for second in ticket.some_names() {
+        (name, path) = (ticket.text(first), ticket.text(second, is_path: true))
+        expect untangle(["same", name, path])
+          == if ticket.is_same(first, second) {
+            prints(["the same"])
+          } else {
+            prints(["not the same"], 1)
+          }
+
+        expect untangle(["under", name, path])
+          == if ticket.is_under(first, second) {
+            prints(["under"])
+          } else {
+            prints(["not under"], 1)
+          }
+      }
+    }
+  })
+}
+
 test "duplicates groups the spellings of each entry" with scenarios {
   with_tool(() => {
     expected = prints([
@@ -241,15 +273,23 @@ test "a move with collisions lists them and exits with 1" with scenarios {
   })
 }
 
-test "a move's whole report agrees with the model" (ticket: Ticket, is_path: Bool) with scenarios {
-  expected = match ticket.outcome() {
+fn result_of(outcome: Outcome) -> CommandResult {
+  match outcome {
     :refused(message) => refuses([message])
     :report(report, is_clear) => prints(report.map(line => line[..]), if is_clear { 0 } else { 1 })
   }
+}
 
+test "a move's whole report agrees with the model" (ticket: Ticket, is_path: Bool) with scenarios {
   with_tool(() => {
-    arguments = ["move", ticket.text(ticket.from, is_path), "--to", ticket.text(ticket.to)]
-    expect untangle(arguments.map(argument => argument[..]), ticket.list()) == expected
+    from = ticket.text(ticket.from, is_path)
+    expect untangle(["move", from, "--to", ticket.text(ticket.to)], ticket.list())
+      == result_of(ticket.outcome(ticket.to))
+
+    for parent in ticket.some_names() {
+      expect untangle(["move", from, "--into", ticket.text(parent)], ticket.list())
+        == result_of(ticket.outcome(parent + ticket.from.last_items(1)))
+    }
   })
 }
 

@@ -21,11 +21,11 @@ table Word | usual: Str | unusual: Str {
 data Pair { is_unit: Bool, word: Word }
 type Level = List<Pair> where 1 <= it.size <= 3
 type Levels = List<Level> where 2 <= it.size <= 4
-type Style = escaped | quoted | hex | encoded
+pub type Style = escaped | quoted | hex | encoded
 
 // A ticket's names pick from the same few levels, and many start from the container's old or new
 // name, so that they often meet.
-data Step { pick: u8, style: Style }
+pub data Step { pick: u8, style: Style }
 type Steps = List<Step> where 1 <= it.size <= 3
 type Start = root | old_name | new_name
 data Listed { start: Start, style: Style, steps: Steps, is_path: Bool, has_gap: Bool }
@@ -103,6 +103,19 @@ fn Ticket.is_within(self, steps: [Step], container: [Step]) -> Bool {
   @entry(steps.first_items(container.size)) == @entry(container)
 }
 
+pub fn Ticket.is_same(self, first: [Step], second: [Step]) -> Bool {
+  @entry(first) == @entry(second)
+}
+
+pub fn Ticket.is_under(self, name: [Step], container: [Step]) -> Bool {
+  any size in 1..name.size { @is_same(name[..size], container) }
+}
+
+// Returns the container's old and new names, and the first that's listed.
+pub fn Ticket.some_names(self) -> List<List<Step>> {
+  [@from.list(), @to.list()].list() + @rows().first_items(1).map(row => row.steps)
+}
+
 // Describes the entry with this name, if there's one that doesn't move.
 fn Ticket.occupant(self, name: [Step]) -> Text? {
   if @is_within(name, @from) { return none }
@@ -123,8 +136,8 @@ fn Ticket.occupant(self, name: [Step]) -> Text? {
 
 pub type Outcome = refused(Text) | report(lines: List<Text>, is_clear: Bool)
 
-pub fn Ticket.outcome(self) -> Outcome {
-  if @to.size > @from.size and @is_within(@to, @from) {
+pub fn Ticket.outcome(self, to: [Step]) -> Outcome {
+  if to.size > @from.size and @is_within(to, @from) {
     return :refused("a container can't move into itself")
   }
 
@@ -138,9 +151,9 @@ pub fn Ticket.outcome(self) -> Outcome {
   for row in branch {
     inner = row.steps[@from.size..]
     lines.push("  line {row.number}: {row.text}")
-    lines.push("{" ".repeat(6 + "{row.number}".size)}-> {@printed(@to + inner)}")
+    lines.push("{" ".repeat(6 + "{row.number}".size)}-> {@printed(to + inner)}")
     for depth in 0..=inner.size {
-      after = @to + inner[..depth]
+      after = to + inner[..depth]
       if not seen.has(@entry(after)) and @occupant(after) is some(occupant) {
         seen.push(@entry(after))
         collisions.push("  {@printed(@from + inner[..depth])}\n    would land on {occupant}")
@@ -152,7 +165,7 @@ pub fn Ticket.outcome(self) -> Outcome {
   lines.push(if collisions.is_empty() { "No collisions." } else { "{count}:" })
   lines.extend(collisions)
 
-  parent = @to[..@to.size - 1]
+  parent = to[..to.size - 1]
   if not parent.is_empty() and @occupant(parent) is none {
     lines.push(
       "The list has nothing at {@printed(parent)}. Check that it exists, and what it holds."
