@@ -1,5 +1,6 @@
 // These tests run the real main on a simulated machine.
 import shlex
+import unicode
 import server/scenarios { CommandResult, run_command, start_command }
 import ./ticket_model { Outcome, Ticket }
 
@@ -212,6 +213,29 @@ test "duplicates groups the spellings of each entry" with scenarios {
   })
 }
 
+test "the whole report of duplicates agrees with the model" (ticket: Ticket) with scenarios {
+  with_tool(() => {
+    expect untangle(["duplicates"], ticket.list())
+      == prints(ticket.duplicates().map(line => line[..]))
+  })
+}
+
+test "a group has all its lines, and groups come in the order of their first lines" with scenarios {
+  with_tool(() => {
+    listed = lines(["CN=x,O=a", "O=b", "O=a", "o=B", "o=A", "/O=b"])
+    expect untangle(["duplicates"], listed) == prints([
+      "/O=b",
+      "  line 2: O=b",
+      "  line 4: o=B",
+      "  line 6: /O=b",
+      "/O=a",
+      "  line 3: O=a",
+      "  line 5: o=A",
+      "6 names for 3 entries.",
+    ])
+  })
+}
+
 test "the tree has each entry once, sorted, under its real container" with scenarios {
   with_tool(() => {
     expect untangle(["tree"], lines(staff + ["CN=x,O=Other", "CN=y,dc=biz,DC=COM"])) == prints([
@@ -230,6 +254,30 @@ test "the tree has each entry once, sorted, under its real container" with scena
 
     expect untangle(["tree"], "") == prints([])
     expect untangle(["tree", "staff"]) == untangle(["tree"], lines(staff))
+  })
+}
+
+// Reads a drawing as a person would: a row is in the nearest one above it that's one step further
+// left. Returns the path of each row.
+fn paths_in(drawing: Str) -> List<Text> {
+  var paths = List<Text>(), trail = List<Str>()
+  for row in drawing.lines() {
+    (margin, component) = unicode.split_prefix_where(row, c => c is ' ' | '│' | '├' | '└' | '─')
+    depth = margin.char_count() / 4
+    expect margin.char_count() % 4 == 0 and depth <= trail.size
+    trail.truncate(depth)
+    trail.push(component)
+    paths.push("/" + trail.join("/"))
+  }
+
+  paths
+}
+
+test "the drawn tree shows each entry of the model once" (ticket: Ticket) with scenarios {
+  with_tool(() => {
+    drawn = untangle(["tree"], ticket.list())
+    expect drawn.exit_code == 0
+    expect paths_in(drawn.stdout).sorted() == ticket.paths().sorted()
   })
 }
 

@@ -1,8 +1,8 @@
 // Makes up a move as a ticket might bring it, with awkward values in mixed spellings, and works out
-// the whole report. The model compares numbers, and never uses the program's matching or moves.
+// each whole report. The model compares numbers, and never uses the program's matching or moves.
 import codec
 import ./reading { read_name }
-import ./writing { write_name }
+import ./writing { write_name, write_path }
 
 // No two of these match, though several would if an escape or an accent were missed.
 table Word | usual: Str | unusual: Str {
@@ -124,14 +124,19 @@ fn Ticket.occupant(self, name: [Step]) -> Text? {
     return "line {row.number}: {row.text}"
   }
 
-  // Each level is spelled as it first appeared, and the container that moves appeared first.
+  // The container that moves appeared first.
   known = [@from.list()] + rows.map(row => row.steps)
+  "a container of other names: {@printed(try @first_spelling(name, known))}"
+}
+
+// Each level is spelled as it first appeared.
+fn Ticket.first_spelling(self, name: [Step], known: [List<Step>]) -> List<Step>? {
   var spelled = List<Step>()
   for depth in 1..=name.size {
     spelled.push((try known.first_where(steps => @is_within(steps, name[..depth])))[depth - 1])
   }
 
-  "a container of other names: {@printed(spelled)}"
+  spelled
 }
 
 pub type Outcome = refused(Text) | report(lines: List<Text>, is_clear: Bool)
@@ -173,4 +178,36 @@ pub fn Ticket.outcome(self, to: [Step]) -> Outcome {
   }
 
   :report(lines, collisions.is_empty())
+}
+
+pub fn Ticket.duplicates(self) -> List<Text> {
+  rows = @rows()
+  var lines = List<Text>(), entries = 0
+  for row in rows {
+    group = rows.filter(other => @is_same(other.steps, row.steps))
+    if group[0].number != row.number { continue }
+    entries += 1
+    if group.size < 2 { continue }
+
+    spelled = @first_spelling(row.steps, rows.map(each => each.steps)) else panic("it's listed")
+    lines.push(write_path(read_name(@text(spelled))))
+    for each in group { lines.push("  line {each.number}: {each.text}") }
+  }
+
+  lines.push("{rows.size.with_noun("name", "names")} for {entries.with_noun("entry", "entries")}.")
+  lines
+}
+
+// Returns the path of each entry that the list has or implies.
+pub fn Ticket.paths(self) -> List<Text> {
+  known = @rows().map(row => row.steps)
+  var paths = List<Text>()
+  for steps in known {
+    for size in 1..=steps.size {
+      spelled = @first_spelling(steps[..size], known) else panic("it's listed")
+      paths.push_unique(write_path(read_name(@text(spelled))))
+    }
+  }
+
+  paths
 }
