@@ -42,6 +42,7 @@
 - A listed name's containers exist too, so they're drawn and can collide. The tree spells each entry
   as it first appeared, and sorts siblings by attribute and then value.
 - Two lines for one entry are both listed as affected by a move, and aren't a collision.
+- The new names spell the container and its parents as the command line does, even with `--into`.
 - A move to another spelling of the same name is allowed, and never collides.
 - A move is refused if the list has nothing at or under the container. If the list doesn't show that
   the new parent exists, the preview says so, and the exit code is unchanged.

@@ -300,6 +300,19 @@ test "a clear move lists the affected names" with scenarios {
   })
 }
 
+test "--into takes the whole parent, and spells the container as the command does" with scenarios {
+  with_tool(() => {
+    parent = "OU=e,OU=d,OU=c,OU=b,O=x"
+    expect untangle(["move", "ou=A,O=x", "--into", parent], lines(["CN=1,OU=a,O=x", parent]))
+      == prints([
+        "1 name is affected:",
+        "  line 1: CN=1,OU=a,O=x",
+        "       -> CN=1,ou=A,{parent}",
+        "No collisions.",
+      ])
+  })
+}
+
 test "a move with collisions lists them and exits with 1" with scenarios {
   with_tool(() => {
     listed = lines(["CN=Pat,O=a", "CN=Lee,O=a", "cn=PAT, o=b"])
