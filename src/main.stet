@@ -172,6 +172,7 @@ fn preview_move(move: Move, file: Path?) -> Answer {
 
   // The exit code is 0 only if the finished preview has no collisions.
   claim before Preview.add(_, _, _) { Preview.collisions never called }
+  claim before Preview.collisions(asked) { last read_preview returned whole and asked == whole }
   claim if succeeds {
     last Preview.collisions returned found and (result.exit_code == 0) == (found.size == 0)
   }
