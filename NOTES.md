@@ -5,6 +5,13 @@
   Every text value is compared as LDAP compares `cn` and `ou`, without regard to case or extra
   spaces. For a case-sensitive attribute, that can report a collision that the server would allow.
   Accents count, so a server that ignores them may find a collision that isn't reported here.
+- **Are there attributes of your own?** Only those listed in src/matching.stet match their numbers
+  and other names. `employeeNumber=7` and `2.16.840.1.113730.3.1.3=7` count as different, so a list
+  that mixes them can hide a collision. The alternative is to read the directory's schema.
+- **Should a bare `=` or tab in a value be refused?** RFC 4514 allows both, so they're accepted. But
+  then two names on one line with only a space or a tab between them are read as one, and a second
+  column becomes part of the outermost value. Either can hide a collision. Refusing them would also
+  refuse valid names, such as `CN=a=b`.
 - **What does a path look like?** The spec only says "slash-separated". A path such as
   `example.com/Sales` can't be turned back into a name without guessing whether Sales is an `OU` or
   a `CN`, so paths keep their attributes: `/DC=com/DC=example/OU=Sales`.

@@ -80,7 +80,8 @@ These commands read a UTF-8 file with one name on each line, or standard input i
       CN=Lee,OU=Sales,DC=com
         would land on line 3: CN=Lee,OU=Field,DC=com
 
-It can only see collisions with the entries in the list and their containers.
+It can only see collisions with the entries in the list and their containers. Put nothing but one
+name on each line, since whatever follows a space or a tab is taken as more of that name.
 
 The exit code is 0 for success or yes, 1 for no or a collision, 2 for input that can't be used, and
 3 if output was lost.
@@ -124,15 +125,17 @@ Only tested:
   words and numbers can be an attribute, and that's compared with the RFC's rule on short texts.
 - Folding any value that isn't all printable ASCII, and finding the text in a `#hex` value. The
   proofs about matching and collisions hold whatever those two give.
+- That the listed names and numbers of each attribute are the right ones.
 - Which characters are line breaks, and that the program escapes each one that it writes. Without
   that, it would refuse its own output.
 - Splitting the input into lines and skipping blank ones, and that each command passes the right
   arguments and results from one proved step to the next.
 - The text of the reports, including the words "No collisions", the order of the tree and the groups
-  of duplicates. A move's whole report, and the entries of the tree, are compared with plain models
-  on generated lists.
+  of duplicates. The answers of `same` and `under`, the whole reports of `duplicates` and `move`,
+  and the entries of the tree are compared with plain models on generated lists.
 - The error messages, and the other exit codes.
 
 Nothing has been compared with a real directory server.
 
-The whole list is kept in memory. A million names take up to 7 seconds and 800 MB.
+The whole list is kept in memory. A million names of about 60 bytes take up to 10 seconds and 900 MB.
+A tree, or a list of collisions, grows with the square of a name's depth.

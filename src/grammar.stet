@@ -1,6 +1,6 @@
 // Says which texts are names, and which name each of them is. The reader claims to accept exactly
 // these. Every symbol has to play some role here, so none can be dropped. None of this is built
-// into the program, and it shares no code with the reader.
+// into the program. It shares only `Symbol.byte` and the types of a name with the reader.
 import codec
 import ./names { Component, Name, Notation, Part, Value }
 import ./spelling { bytes_of, is_bare, pieces }
