@@ -1,7 +1,7 @@
 // These tests run the real main on a simulated machine.
 import shlex
 import unicode
-import server/scenarios { CommandResult, run_command, start_command }
+import server/scenarios { CommandResult, run_command, start_command, write_file }
 import ./ticket_model { Outcome, Ticket }
 
 const pat = `CN=Doe\, Pat,OU=Sales,DC=example,DC=com`
@@ -10,6 +10,8 @@ const pat_path = "/DC=com/DC=example/OU=Sales/CN=Doe, Pat"
 
 const has_line_break =
   `a name has to be on one line, and a line break in a value needs a hex escape, such as \0A`
+
+const has_tab = `a name can't have a bare tab: a second column has to be removed, and a tab in a value is written \09`
 
 const staff: [Str] = [
   `CN=Doe\, Pat,OU=Sales,DC=example,DC=com`,
@@ -147,6 +149,44 @@ test "no command takes a line break in any name, unless it's escaped" with scena
     }
 
     expect untangle(["to-name", "/O=a{escaped}b"]) == prints(["O=a{escaped}b"])
+  })
+}
+
+test "a remark in a second column can't hide a collision" with scenarios {
+  with_tool(() => {
+    write_file("staff.txt", "CN=Lee,OU=Sales,DC=com\nCN=Lee,OU=Field,DC=com\tleaver\n")
+    expect untangle(["move", "OU=Sales,DC=com", "staff.txt", "--to", "OU=Field,DC=com"])
+      == refuses(["line 2: {has_tab}", "1 line couldn't be read"])
+  })
+}
+
+test "two names with a tab between them are refused, and not read as one" with scenarios {
+  with_tool(() => {
+    expect untangle(["under", "CN=a,DC=org\tCN=b,DC=com", "DC=com"])
+      == refuses([`'CN=a,DC=org\09CN=b,DC=com': ` + has_tab])
+  })
+}
+
+test "a tab is refused between quotes, and at the end of a line" with scenarios {
+  with_tool(() => {
+    expect untangle(["tree"], "CN=Lee,DC=com\nCN=\"Pat\tDoe\",DC=com\n")
+      == refuses(["line 2: {has_tab}", "1 line couldn't be read"])
+    expect untangle(["to-name"], "/DC=com/CN=Lee\t\r\n")
+      == refuses(["line 1: {has_tab}", "1 line couldn't be read"])
+  })
+}
+
+test "an escaped tab is part of a value, and a line of spaces and tabs is blank" with scenarios {
+  with_tool(() => {
+    expect untangle(["to-path"], lines([`CN=a\09b,DC=com`, " \t", "CN=a=b,DC=com"]))
+      == prints([`/DC=com/CN=a\09b`, "/DC=com/CN=a=b"])
+    expect untangle(["duplicates"], lines(["CN=Pat Doe,DC=com", "\t", `CN=Pat\09Doe,DC=com`]))
+      == prints([
+        "/DC=com/CN=Pat Doe",
+        "  line 1: CN=Pat Doe,DC=com",
+        `  line 3: CN=Pat\09Doe,DC=com`,
+        "2 names for 1 entry.",
+      ])
   })
 }
 
