@@ -221,8 +221,9 @@ fn main() -> u8 {
   claim before io.with_stdout(_) { is_all_read() }
   claim is_all_read() or result == exit_refused
 
-  // Names on separate lines are never read as one, wherever they come from.
+  // Separate lines or columns are never read as one name, wherever they come from.
   claim before reading.read_name(text) { not symbols.has_line_break(text) }
+  claim before reading.read_name(text) { not text.has('\t') }
 
   // A move that has collisions never exits with 0.
   claim every Preview.collisions returned found { found.size == 0 or result != 0 }

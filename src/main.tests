@@ -21,6 +21,24 @@ const staff: [Str] = [
   `/DC=com/DC=example/OU=Field/uid=7+cn=LEE`,
 ]
 
+// Each place where the command line takes a name.
+const name_places: [Str] = [
+  "explain NAME",
+  "to-path O=a NAME",
+  "to-name NAME",
+  "same NAME O=a",
+  "same O=a NAME",
+  "under NAME O=a",
+  "under O=a NAME",
+  "move NAME --to O=b",
+  "move O=a --to NAME",
+  "move O=a --into NAME",
+]
+
+fn with_name(command: Str, name: Str) -> List<Str> {
+  command.words().map(word => if word == "NAME" { name } else { word })
+}
+
 fn with_tool(scene: fn()) {
   scenarios.run(main, autostart: false, files: [("staff", lines(staff))], scene)
 }
@@ -125,20 +143,9 @@ test "no command takes a line break in any name, unless it's escaped" with scena
 
   broken = "/O=a{ending}b"
   with_tool(() => {
-    for command in [
-      "explain NAME",
-      "to-path O=a NAME",
-      "to-name NAME",
-      "same NAME O=a",
-      "same O=a NAME",
-      "under NAME O=a",
-      "under O=a NAME",
-      "move NAME --to O=b",
-      "move O=a --to NAME",
-      "move O=a --into NAME",
-    ] {
-      arguments = command.words().map(word => if word == "NAME" { broken[..] } else { word })
-      expect untangle(arguments, "O=a") == refuses(["'/O=a{escaped}b': {has_line_break}"])
+    for command in name_places {
+      expect untangle(with_name(command, broken), "O=a")
+        == refuses(["'/O=a{escaped}b': {has_line_break}"])
     }
 
     // In a list, an LF just ends the line.
@@ -173,6 +180,50 @@ test "a tab is refused between quotes, and at the end of a line" with scenarios 
       == refuses(["line 2: {has_tab}", "1 line couldn't be read"])
     expect untangle(["to-name"], "/DC=com/CN=Lee\t\r\n")
       == refuses(["line 1: {has_tab}", "1 line couldn't be read"])
+  })
+}
+
+test "no argument is read with a tab in it, wherever the tab is" with scenarios {
+  // The last two are wrong in another way too, and the tab is still what's reported.
+  text = each(` CN="a, b"+L=\,\09 , O=#0c0161`, ` /O=a/CN="b"`, "", "O=a\rO=b")
+  with_tool(() => {
+    for command in name_places {
+      for at in 0..=text.size {
+        tabbed = "{text[..at]}\t{text[at..]}"
+        expect untangle(with_name(command, tabbed), "O=a")
+          == refuses(["'{symbols.visible(tabbed)}': {has_tab}"])
+      }
+    }
+  })
+}
+
+test "just the lines with a tab and some text are refused" (ticket: Ticket, tabs: List<(u8, u16)>)
+    with scenarios {
+  var listed = ticket.list().lines().map(line => copy line.bytes)
+  for (line, place) in tabs {
+    if listed.is_empty() { break }
+    edit text = listed[line % listed.size]
+    text.insert(place % (text.size + 1), '\t')
+  }
+
+  var messages = List<Text>()
+  for index, text in listed {
+    if text.has('\t') and text.any(byte => byte is not ' ' | '\t') {
+      messages.push("line {index + 1}: {has_tab}")
+    }
+  }
+
+  input = listed.join("\n")
+  move = shlex.join(["move", ticket.text(ticket.from), "--to", "O=b"])
+  with_tool(() => {
+    for command in ["to-path", "duplicates", "tree", move] {
+      expect run_command(command, input)
+        == if messages.is_empty() {
+          run_command(command, ticket.list())
+        } else {
+          refuses(messages + ["{messages.size.with_noun("line", "lines")} couldn't be read"])
+        }
+    }
   })
 }
 
