@@ -8,22 +8,23 @@
 - **Are there attributes of your own?** Only those listed in src/matching.stet match their numbers
   and other names. `employeeNumber=7` and `2.16.840.1.113730.3.1.3=7` count as different, so a list
   that mixes them can hide a collision. The alternative is to read the directory's schema.
-- **Should a bare `=` or tab in a value be refused?** RFC 4514 allows both, so they're accepted. But
-  then two names on one line with only a space or a tab between them are read as one, and a second
-  column becomes part of the outermost value. Either can hide a collision. Refusing them would also
-  refuse valid names, such as `CN=a=b`.
+- **Should a bare `=` in a value be refused?** RFC 4514 allows it, so it's accepted. But then two
+  names on one line with only a space between them are read as one, which can hide a collision.
+  Refusing it would also refuse valid names, such as `CN=a=b`.
 - **What does a path look like?** The spec only says "slash-separated". A path such as
   `example.com/Sales` can't be turned back into a name without guessing whether Sales is an `OU` or
   a `CN`, so paths keep their attributes: `/DC=com/DC=example/OU=Sales`.
 
 ## Rules that must always hold
-1. A name or a path that the program writes reads back as exactly the same values.
+1. A name or a path that the program writes reads back as exactly the same values, including a value
+   with a tab in it.
 2. An escaped comma never creates a level. An entry lies under another only by whole components.
 3. The order of the parts that a plus sign joins never changes which entry a name means.
 4. A move lists every name in the branch and no other, and changes only the container's share of it.
 5. A move is never called clear if it would give two entries one name, and a collision that it
    reports is real.
 6. Text that isn't a name is refused. It's never guessed at, or left out of an answer.
+7. Text with a bare tab in it is never read as a name.
 
 ## Other rules
 - Names follow RFC 4514. Spaces around `,` `+` and `=`, a value in double quotes, `\/` and an `OID.`
@@ -31,7 +32,11 @@
 - A path has a name's escapes, except that `/` needs one and `,` `;` `<` `>` don't.
 - `to-name` refuses text that doesn't start with a slash.
 - The empty name and the path `/` are refused. An empty value is allowed.
-- Blank lines are skipped. Every bad line is reported, and then there's no answer at all.
+- Blank lines are skipped, including those of nothing but spaces and tabs. Every bad line is
+  reported, and then there's no answer at all.
+- A name or a path with a bare tab is refused, even at either end or between double quotes, although
+  RFC 4514 allows one in a value. Whatever else is wrong with it, the message says to remove a second
+  column, and to write a tab in a value as `\09`.
 - A list's lines end in LF or CR LF. A line or an argument with any other line break (LF, VT, FF, CR,
   U+0085, U+2028 or U+2029) is refused, although RFC 4514 allows one in a value, since it more likely
   joins several names. Write it as a hex escape, such as `\0A`.

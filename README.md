@@ -81,7 +81,8 @@ These commands read a UTF-8 file with one name on each line, or standard input i
         would land on line 3: CN=Lee,OU=Field,DC=com
 
 It can only see collisions with the entries in the list and their containers. Put nothing but one
-name on each line, since whatever follows a space or a tab is taken as more of that name.
+name on each line, since whatever follows a space is taken as more of that name. A name with a bare
+tab is refused, so remove any second column, and write a tab in a value as `\09`.
 
 The exit code is 0 for success or yes, 1 for no or a collision, 2 for input that can't be used, and
 3 if output was lost.
@@ -90,9 +91,9 @@ The exit code is 0 for success or yes, 1 for no or a collision, 2 for input that
 
 Proved, for every input:
 
-- **Reading.** Text with a line break in it is never read as a name. Any other is accepted exactly
-  when the grammar in src/grammar.stet says that it's a name, and it's read as that name, with no
-  level, part or byte of a value left out. That covers quoted values, hex escapes, spaces around
+- **Reading.** Text with a bare tab or line break in it is never read as a name. Any other is accepted
+  exactly when the grammar in src/grammar.stet says that it's a name, and it's read as that name, with
+  no level, part or byte of a value left out. That covers quoted values, hex escapes, spaces around
   separators, and paths.
 - **Levels.** A name's comma, or a path's slash, makes a level exactly when it's neither escaped nor
   quoted.

@@ -45,7 +45,7 @@ const exit_output_lost: u8 = 3
 
 // No text has been refused so far.
 spec fn is_all_read() -> Bool {
-  reading.check_one_line never failed
+  reading.check_one_cell never failed
     and reading.read_name never failed
     and reading.read_path never failed
 }
@@ -55,7 +55,7 @@ fn complain(message: Str) { io.print_error("untangle: {message}") }
 fn read_argument<T: Owned>(argument: Str, read: fn([u8]) -> T fails reading.Error) -> T {
   text = system.raw_name_bytes(argument)
   {
-    reading.check_one_line(text)
+    reading.check_one_cell(text)
     read(text)
   } catch e {
     fail Refusal { message: "'{symbols.visible(text)}': {e.describe()}" }
@@ -69,11 +69,13 @@ fn name_argument(argument: Str) -> Name { read_argument(argument, reading.read_n
 fn each_line(file: Path?, handle: fn([u8], Int) fails reading.Error) {
   var number = 0, bad_lines = 0
   io.reader_or_stdin(file).each_line(line => {
+    invariant bad_lines >= 0
+
     number += 1
     if line.trim().is_empty() { return }
 
     {
-      reading.check_one_line(line)
+      reading.check_one_cell(line)
       handle(line, number)
     } catch e {
       complain("line {number}: {e.describe()}")

@@ -11,6 +11,7 @@ import ./symbols { Symbol }
 pub table Mistake | message: Str {
   empty_name      | "the name is empty"
   line_break      | "a name has to be on one line, and a line break in a value needs a hex escape, such as \\0A"
+  tab             | "a name can't have a bare tab: a second column has to be removed, and a tab in a value is written \\09"
   not_a_path      | "a path has to start with a slash"
   empty_part      | "a separator has nothing on one side of it"
   bad_escape      | "a backslash needs a special character or two hex digits after it"
@@ -30,10 +31,12 @@ pub fn Error.describe(self) -> Text {
   if @place.is_empty() { @mistake.message } else { "at '{@place}': {@mistake.message}" }
 }
 
-// RFC 4514 allows a bare line break in a value, but then several names would pass for one long one.
-pub fn check_one_line(text: [u8]) {
-  claim fails == symbols.has_line_break(text)
+// RFC 4514 allows a bare tab or line break in a value, but then the next column or the next line
+// would pass for more of the name.
+pub fn check_one_cell(text: [u8]) {
+  claim fails == (text.has('\t') or symbols.has_line_break(text))
 
+  if text.has('\t') { fail Error { mistake: :tab } }
   if symbols.has_line_break(text) { fail Error { mistake: :line_break } }
 }
 
