@@ -98,7 +98,8 @@ Proved, for every input:
 - **Levels.** A name's comma, or a path's slash, makes a level exactly when it's neither escaped nor
   quoted.
 - **Writing.** A name or a path that the program writes reads back as exactly the same levels, parts
-  and values, whatever commas, plus signs, slashes or spaces those values hold.
+  and values, whatever commas, plus signs, slashes, spaces or tabs those values hold. It never has a
+  bare tab.
 - **Matching.** Two names mean the same entry exactly when, at each level, every part of either one
   matches a part of the other. So the order of the parts that a plus sign joins never matters. Two
   parts match exactly when they have the same attribute, by any of its listed names, and their values

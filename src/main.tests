@@ -241,6 +241,18 @@ test "an escaped tab is part of a value, and a line of spaces and tabs is blank"
   })
 }
 
+test "a tab in a value is printed as an escape, which reads back" with scenarios {
+  with_tool(() => {
+    name = `CN=\09a\09b\09,O=c`
+    path = `/O=c/CN=\09a\09b\09`
+    expect untangle(["to-path", name]) == prints([path])
+    expect untangle(["to-name"], path) == prints([name])
+    expect untangle(["tree"], name) == prints(["O=c", `└── CN=\09a\09b\09`])
+    expect untangle(["explain", name])
+      == prints(["name  {name}", "path  {path}", `   1  CN (escaped): \09a\09b\09`, "   2  O: c"])
+  })
+}
+
 test "explain lists each level and each of its parts" with scenarios {
   with_tool(() => {
     expect untangle(["explain", `CN=Doe\2c Pat + UID=pd, OU=Sales`]) == prints([

@@ -8,11 +8,14 @@ import ./symbols { Symbol }
 import ./writing
 
 // A name or a path that's written reads back as exactly the same components, parts and values.
+// Neither has a bare tab, for which it would be refused before it was read.
 pub fn reads_back(name: Name) -> Bool {
   claim succeeds and result
 
-  path = writing.write_path(name)
-  reading.read_name(writing.write_name(name)) == name
+  (text, path) = (writing.write_name(name), writing.write_path(name))
+  not text.has('\t')
+    and not path.has('\t')
+    and reading.read_name(text) == name
     and reading.read_name(path) == name
     and reading.read_path(path) == name
 }

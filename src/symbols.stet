@@ -91,6 +91,7 @@ fn Symbol.spelling(self) -> List<u8> {
 
 pub fn write(symbols: [Symbol]) -> List<u8> {
   claim if every symbol in symbols { is_writable(symbol) } { decoded(result) == some(symbols) }
+  claim if not symbols.has(:bare('\t')) { not result.has('\t') }
 
   text = symbols.flat_map(symbol => symbol.spelling())
   proof flat_map_same(symbols, symbol => symbol.spelling(), symbols, symbol => spelled(symbol))
@@ -124,6 +125,8 @@ pub fn is_invisible(c: Char) -> Bool {
 
 // Returns true if the byte at `at` belongs to a hidden character, or to no valid one.
 pub fn is_hidden_at(text: [u8], at: Int) -> Bool {
+  claim if text.get(at) == '\t' { result }
+
   for start in reverse max(at - 3, 0)..at + 1 {
     if text.decode_char(start) is some((c, size)) { return start + size <= at or is_hidden(c) }
   }

@@ -15,6 +15,7 @@ table Word | usual: Str | unusual: Str {
   hash     | "#0c0161"  | "#0C0161"
   accent   | "á"        | "A\u{301}"
   spaced   | "a a"      | "a \u{200a}A"
+  tabbed   | "a b"      | "A\tB"
   empty    | ""         | " "
 }
 

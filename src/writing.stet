@@ -7,12 +7,14 @@ import ./symbols { Symbol }
 
 pub fn write_name(name: Name) -> Text {
   claim symbols.decoded(result) is some(written) and spelling.spells_name(written, name)
+  claim not result.has('\t')
 
   to_text(join_components(name.reversed(), :distinguished))
 }
 
 pub fn write_path(name: Name) -> Text {
   claim symbols.decoded(result) is some(written) and spelling.spells_name(written, name)
+  claim not result.has('\t')
 
   to_text([:bare('/')] + join_components(name, :path))
 }
@@ -26,13 +28,14 @@ pub fn write_path_value(value: Value) -> Text { to_text(value_symbols(value, :pa
 fn join_components(components: [Component], notation: Notation) -> List<Symbol> {
   require components.size > 0
   claim spelling.spells_components(result, components, notation), spelling.is_piece(result)
+  claim not result.has(:bare('\t'))
 
   join(components.map(component => component_symbols(component, notation)), notation.separator)
 }
 
 fn component_symbols(component: Component, notation: Notation) -> List<Symbol> {
   claim spelling.spells_component(result, component, notation), spelling.is_piece(result)
-  claim not result.has(:bare(notation.separator))
+  claim not result.has(:bare(notation.separator)), not result.has(:bare('\t'))
 
   join(component.map(part => part_symbols(part, notation)), '+')
 }
@@ -40,12 +43,14 @@ fn component_symbols(component: Component, notation: Notation) -> List<Symbol> {
 fn part_symbols(part: Part, notation: Notation) -> List<Symbol> {
   claim spelling.spells_part(result, part, notation), spelling.is_piece(result)
   claim not result.has(:bare(notation.separator)), not result.has(:bare('+'))
+  claim not result.has(:bare('\t'))
 
   bare(part.attribute) + [:bare('=')] + value_symbols(part.value, notation)
 }
 
 fn value_symbols(value: Value, notation: Notation) -> List<Symbol> {
   claim spelling.spells_value(result, value, notation)
+  claim not result.has(:bare('\t'))
 
   match value {
     :encoded(bytes) => [:bare('#')] + bare(codec.hex(bytes))

@@ -22,7 +22,7 @@ fn expect_round_trip(values: [[Value]]) {
   for written in [write_name(name), write_path(name)] {
     expect read_name(written) == name
     for c in written.chars { expect not c.is_unsafe_to_print() }
-    expect not symbols.has_line_break(written)
+    expect not symbols.has_line_break(written) and not written.has('\t')
   }
 }
 
@@ -31,8 +31,8 @@ test "a written name or path reads back, and is safe to print" (values: List<Lis
 }
 
 // Otherwise the program would refuse its own output.
-test "every line break is written as an escape" {
-  ending = each("\n", "\u{b}", "\u{c}", "\r", "\u{85}", "\u{2028}", "\u{2029}")
+test "a tab and every line break are written as escapes" {
+  ending = each("\t", "\n", "\u{b}", "\u{c}", "\r", "\u{85}", "\u{2028}", "\u{2029}")
   expect_round_trip([[Value.text(ending), Value.text("é{ending}é")]])
 }
 
