@@ -471,6 +471,21 @@ test "a move that can't be previewed is refused" with scenarios {
   })
 }
 
+test "a second destination is refused, even if it's the same" with scenarios {
+  option = each("--to", "--into")
+  (first, second) = each([
+    ("OU=Field,DC=com", "OU=New,DC=com"),
+    ("OU=Field,DC=com", "OU=Field,DC=com"),
+    ("nonsense", "OU=New,DC=com"),
+  ])
+
+  with_tool(() => {
+    listed = lines(["CN=Lee,OU=Sales,DC=com", "CN=Lee,OU=Field,DC=com"])
+    expect untangle(["move", "OU=Sales,DC=com", option, first, option, second], listed)
+      == refuses(["{option} was given twice (see --help)"])
+  })
+}
+
 test "help and a wrong command" with scenarios {
   with_tool(() => {
     expect untangle(["--help"]).stdout.contains("to-path")
