@@ -486,6 +486,30 @@ test "a second destination is refused, even if it's the same" with scenarios {
   })
 }
 
+// If a name is read, then spoiling it has to stop the answer. This tries each command with up to
+// three names, each given in any of these ways.
+test "no name on the command line is left out of an answer unread" with scenarios {
+  ways = ["", "-- ", "--to ", "--to=", "--into ", "--into="]
+  names = ["/O=a", "/O=b", "/O=c"]
+  command = each("explain", "to-path", "to-name", "same", "under", "duplicates", "tree", "move")
+  with_tool(() => {
+    var command_lines: List<Text> = [command]
+    for count in 1..=names.size {
+      command_lines =
+        command_lines.flat_map(start => { ways.map(way => "{start} {way}{names[count - 1]}") })
+
+      for line in command_lines {
+        if run_command(line, lines(names)).exit_code == 2 { continue }
+        for name in names[..count] {
+          spoiled = run_command(line.replace(name, "nonsense"), lines(names))
+          expect spoiled.exit_code == 2 and spoiled.stdout == ""
+          expect spoiled.stderr.contains("nonsense")
+        }
+      }
+    }
+  })
+}
+
 test "help and a wrong command" with scenarios {
   with_tool(() => {
     expect untangle(["--help"]).stdout.contains("to-path")
