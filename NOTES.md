@@ -25,6 +25,7 @@
    reports is real.
 6. Text that isn't a name is refused. It's never guessed at, or left out of an answer.
 7. Text with a bare tab in it is never read as a name.
+8. No name given on the command line is left out of an answer unread.
 
 ## Other rules
 - Names follow RFC 4514. Spaces around `,` `+` and `=`, a value in double quotes, `\/` and an `OID.`
@@ -54,6 +55,8 @@
 - A listed name's containers exist too, so they're drawn and can collide. The tree spells each entry
   as it first appeared, and sorts siblings by attribute and then value.
 - Two lines for one entry are both listed as affected by a move, and aren't a collision.
+- A move with `--to` more than once, or `--into` more than once, is refused, even if the values are
+  equal. The message names the option.
 - The new names spell the container and its parents as the command line does, even with `--into`.
 - A move to another spelling of the same name is allowed, and never collides.
 - A move is refused if the list has nothing at or under the container. If the list doesn't show that

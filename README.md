@@ -59,6 +59,7 @@ These commands read a UTF-8 file with one name on each line, or standard input i
         └── CN=Lee
 
 `move` takes either `--into`, the container to put the branch in, or `--to`, its whole new name.
+A second destination is refused.
 
     $ untangle move 'OU=Sales,DC=com' staff.txt --into 'OU=Field,DC=com'
     2 names are affected:
@@ -132,6 +133,7 @@ Only tested:
   that, it would refuse its own output.
 - Splitting the input into lines and skipping blank ones, and that each command passes the right
   arguments and results from one proved step to the next.
+- That every name on the command line is read, and that a second destination is refused.
 - The text of the reports, including the words "No collisions", the order of the tree and the groups
   of duplicates. The answers of `same` and `under`, the whole reports of `duplicates` and `move`,
   and the entries of the tree are compared with plain models on generated lists.

@@ -230,7 +230,7 @@ fn main() -> u8 {
   // A move that has collisions never exits with 0.
   claim every Preview.collisions returned found { found.size == 0 or result != 0 }
 
-  command = cli.read<Command>("untangle") catch e { return cli.report(e) }
+  command = cli.read<Command>("untangle", reject_repeats: true) catch e { return cli.report(e) }
   answer = run(command) catch refusal {
     complain(refusal.message)
     return exit_refused
