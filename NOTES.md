@@ -1,19 +1,7 @@
 # Notes
 
 ## Open questions
-- **Which directory's idea of "the same"?** The spec names no server, and there's no schema to ask.
-  Every text value is compared as LDAP compares `cn` and `ou`, without regard to case or extra
-  spaces. For a case-sensitive attribute, that can report a collision that the server would allow.
-  Accents count, so a server that ignores them may find a collision that isn't reported here.
-- **Are there attributes of your own?** Only those listed in src/matching.stet match their numbers
-  and other names. `employeeNumber=7` and `2.16.840.1.113730.3.1.3=7` count as different, so a list
-  that mixes them can hide a collision. The alternative is to read the directory's schema.
-- **Should a bare `=` in a value be refused?** RFC 4514 allows it, so it's accepted. But then two
-  names on one line with only a space between them are read as one, which can hide a collision.
-  Refusing it would also refuse valid names, such as `CN=a=b`.
-- **What does a path look like?** The spec only says "slash-separated". A path such as
-  `example.com/Sales` can't be turned back into a name without guessing whether Sales is an `OU` or
-  a `CN`, so paths keep their attributes: `/DC=com/DC=example/OU=Sales`.
+None.
 
 ## Rules that must always hold
 1. A name or a path that the program writes reads back as exactly the same values, including a value
@@ -30,6 +18,8 @@
 ## Other rules
 - Names follow RFC 4514. Spaces around `,` `+` and `=`, a value in double quotes, `\/` and an `OID.`
   prefix are accepted too. A semicolon isn't accepted as a separator.
+- A bare `=` in a value is valid, so two names with only a space between them are read as one.
+- A path keeps its attributes, as in `/DC=com/DC=example/OU=Sales`.
 - A path has a name's escapes, except that `/` needs one and `,` `;` `<` `>` don't.
 - `to-name` refuses text that doesn't start with a slash.
 - The empty name and the path `/` are refused. An empty value is allowed.
@@ -41,10 +31,14 @@
 - A list's lines end in LF or CR LF. A line or an argument with any other line break (LF, VT, FF, CR,
   U+0085, U+2028 or U+2029) is refused, although RFC 4514 allows one in a value, since it more likely
   joins several names. Write it as a hex escape, such as `\0A`.
-- Values match regardless of case, Unicode form, invisible characters, and repeated or outer spaces. A
-  space that carries a combining mark is the same as that accent standing alone, and always counts.
+- The values of every attribute match regardless of case, Unicode form, invisible characters, and
+  repeated or outer spaces. Accents count. A space that carries a combining mark is the same as that
+  accent standing alone, and always counts.
+- The Hangul and Khmer fillers are ignored too, although RFC 4518 keeps them: U+115F, U+1160, U+17B4
+  and U+17B5, and the compatibility forms of U+1160, which are U+3164 and U+FFA0.
 - An attribute matches regardless of case. The common ones also match their long names and numbers,
   as `CN`, `commonName` and `2.5.4.3` do. src/matching.stet has the list.
+- No schema is read. An attribute outside that list doesn't match its number or its other names.
 - A `#hex` value that encodes a UTF-8, ASCII, Teletex, BMP or Universal string matches that text.
   Teletex is taken as Latin-1. Any other, such as an octet string, matches only the same bytes.
 - A part that's repeated in a component counts once in a comparison.

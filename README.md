@@ -82,11 +82,24 @@ A second destination is refused.
         would land on line 3: CN=Lee,OU=Field,DC=com
 
 It can only see collisions with the entries in the list and their containers. Put nothing but one
-name on each line, since whatever follows a space is taken as more of that name. A name with a bare
-tab is refused, so remove any second column, and write a tab in a value as `\09`.
+name on each line. A name with a bare tab is refused, so remove any second column, and write a tab in
+a value as `\09`.
 
 The exit code is 0 for success or yes, 1 for no or a collision, 2 for input that can't be used, and
 3 if output was lost.
+
+## Limits
+
+- **Every attribute's values are matched alike.** Case and extra spaces are ignored, and accents
+  count. Invisible characters are ignored too, including the Hangul and Khmer fillers that RFC 4518
+  keeps. So a server that tells case or fillers apart may allow a move that collides here, and one
+  that ignores accents may find a collision that isn't reported.
+- **No schema is read.** Only the attributes listed in src/matching.stet match their numbers and other
+  names. `employeeNumber=7` and `2.16.840.1.113730.3.1.3=7` count as different, so a list that mixes
+  them can hide a collision.
+- **Two names with only a space between them are read as one,** since a value may have a bare `=`, as
+  in `CN=a=b`. Whatever follows a space is taken as more of the name, so a remark or a second name
+  there can hide a collision.
 
 ## What's proved, and what's tested
 

@@ -29,6 +29,10 @@ expect not same("CN=Jan van ´t Hof", "CN=Jan van´t Hof")
 // Rich text leaves U+FFFC behind where it had a picture.
 expect same("CN=Pat", each("CN=Pat\u{fffc}", "CN=P\u{1806}at"))
 
+// The Hangul and Khmer fillers are ignored too, although RFC 4518 keeps them.
+expect fold("a{each("\u{115f}", "\u{1160}", "\u{17b4}", "\u{17b5}", "\u{3164}", "\u{ffa0}")}b")
+  == "ab"
+
 // These ranges are those of RFC 4518, section 2.2.
 test "whatever the RFC maps to nothing is ignored" {
   (first, last) = each([
@@ -146,6 +150,10 @@ test "one subject is the same in each form that Java and OpenSSL print" {
 
 // These are two attributes, with different numbers.
 expect not same("mail=a@b", "emailAddress=a@b")
+
+// No schema is read, so an attribute outside the list has one name, and the usual matching.
+expect not same("employeeNumber=7", "2.16.840.1.113730.3.1.3=7")
+expect same("homeDirectory=Pat  Doe", "HOMEDIRECTORY=pat doe")
 
 // An encoded value isn't the text of its digits.
 expect same("CN=#04014A", "cn=#04014a")

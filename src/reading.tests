@@ -41,6 +41,7 @@ test "only escaped or quoted spaces count at the ends of a value" {
 
 expect value_of(each(`\#1`, `"#1"`)) == :text("#1")
 expect value_of("a#=/b") == :text("a#=/b")
+expect value_of("a CN=b") == :text("a CN=b")
 expect read_name("OID.2.5.4.3=a+x-1=b") == [[part("OID.2.5.4.3", "a"), part("x-1", "b")]]
 
 expect mistake_in(each("", "  ")) == :empty_name
