@@ -31,6 +31,14 @@ expect_equal "$code" 1
 expect_equal "$(grep '^[0-9]' out)" '100,000 names are affected:
 100,101 collisions:'
 
+# With a second column, each line is reported and there's no answer.
+awk '{ print $0 "\tleaver" }' names > columns
+code=0
+"$PROGRAM" move OU=Sales,DC=com columns --to OU=Field,DC=com > out 2> err || code=$?
+expect_equal "$code" 2
+expect_equal "$(cat out)" ''
+expect_equal "$(grep -c '^untangle: line [0-9]*: .* bare tab' err)" 200000
+
 # Two names of 2,000 levels, which differ only in the outermost.
 awk 'BEGIN {
   for (i = 1; i < 2000; i++) inner = inner "OU=x,"
