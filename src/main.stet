@@ -68,20 +68,24 @@ fn name_argument(argument: Str) -> Name { read_argument(argument, reading.read_n
 // refuses and then fails, since an answer that left one out could be wrong.
 fn each_line(file: Path?, handle: fn([u8], Int) fails reading.Error) {
   var number = 0, bad_lines = 0
-  io.reader_or_stdin(file).each_line(line => {
-    invariant bad_lines >= 0
+  {
+    var input = io.reader_or_stdin(file)
+    while input.read_line() is some(line) {
+      // Any refusal so far has been counted.
+      invariant bad_lines >= 0 and (bad_lines > 0 or is_all_read())
 
-    number += 1
-    if line.trim().is_empty() { return }
+      number += 1
+      if line.trim().is_empty() { continue }
 
-    {
-      reading.check_one_cell(line)
-      handle(line, number)
-    } catch e {
-      complain("line {number}: {e.describe()}")
-      bad_lines += 1
+      {
+        reading.check_one_cell(line)
+        handle(line, number)
+      } catch e {
+        complain("line {number}: {e.describe()}")
+        bad_lines += 1
+      }
     }
-  }) catch e {
+  } catch e {
     fail Refusal { message: "{e}" }
   }
 
