@@ -1,7 +1,12 @@
 # Notes
 
 ## Open questions
-None.
+- Should a `search` record with no `result` line be refused as incomplete? It gives no code, so it's
+  skipped, just as an export with no `search` record is accepted.
+- Should `move` refuse a partial list of members, such as `member;range=0-1499`? Options are ignored,
+  so it's read like any other, and the members that the server left out aren't listed.
+- Should a `uniqueMember` be read without its optional ending, such as `#'0101'B`? The whole value
+  reads as a name whose outermost value has that ending, so it's neither refused nor listed.
 
 ## Rules that must always hold
 1. A name or a path that the program writes reads back as exactly the same values, including a value
@@ -11,9 +16,15 @@ None.
 4. A move lists every name in the branch and no other, and changes only the container's share of it.
 5. A move is never called clear if it would give two entries one name, and a collision that it
    reports is real.
-6. Text that isn't a name is refused. It's never guessed at, or left out of an answer.
+6. Where a name is called for, text that isn't one is refused. It's never guessed at, or left out of
+   an answer.
 7. Text with a bare tab in it is never read as a name.
 8. No name given on the command line is left out of an answer unread.
+9. An export gives the same entries and collisions as a plain list of its names, however it's folded
+   or encoded. So a reference never shows that an entry exists.
+10. A move lists every reference into the branch and no other, and changes only the container's share
+    of it.
+11. An export with anything refused in it gets no answer.
 
 ## Other rules
 - Names follow RFC 4514. Spaces around `,` `+` and `=`, a value in double quotes, `\/` and an `OID.`
@@ -23,8 +34,10 @@ None.
 - A path has a name's escapes, except that `/` needs one and `,` `;` `<` `>` don't.
 - `to-name` refuses text that doesn't start with a slash.
 - The empty name and the path `/` are refused. An empty value is allowed.
-- Blank lines are skipped, including those of nothing but spaces and tabs. Every bad line is
-  reported, and then there's no answer at all.
+- A list's blank lines are skipped, including those of nothing but spaces and tabs. Every bad line of
+  a list or an export is reported, and then there's no answer at all.
+- Refusing a list's line that starts with `dn:`, in any case, suggests `--ldif`. `to-path` and
+  `to-name` do so too, and the message names the commands that have it.
 - A name or a path with a bare tab is refused, even at either end or between double quotes, although
   RFC 4514 allows one in a value. Whatever else is wrong with it, the message says to remove a second
   column, and to write a tab in a value as `\09`.
@@ -55,3 +68,31 @@ None.
 - A move to another spelling of the same name is allowed, and never collides.
 - A move is refused if the list has nothing at or under the container. If the list doesn't show that
   the new parent exists, the preview says so, and the exit code is unchanged.
+
+## Other rules for an export (`--ldif`)
+- Lines end in LF or CR LF. A line that starts with a space continues the nonempty line above, without
+  that space, and is refused if there's none. Joined lines take the first one's number.
+- A comment starts with `#`, can be continued, and doesn't end a record. Only an empty line does, and
+  not one of spaces or tabs.
+- Every other line is `attribute: text`, `attribute:: base64` or `attribute:< URL`. Spaces after the
+  marker are skipped, and those at the end are part of the value.
+- An attribute is a word or a number, as in a name. It's recognized regardless of case and of anything
+  after a semicolon.
+- Base64 has to be exactly as RFC 4648 writes it, with its padding and without spaces. It's checked in
+  every line, even one that's otherwise skipped.
+- A URL is never opened, and is never a name.
+- A record starts with `dn`, whose decoded value counts as a list's line, and so may be a path. A `dn`
+  that's empty or blank, or isn't first in its record, is refused. Other values may be binary.
+- `version: 1` is skipped before any record, and any other version there is refused.
+- A record that starts with `ref` or `search` is skipped. A search whose `result` code isn't 0 is
+  refused as incomplete. A record that starts with anything else is refused.
+- A `changetype` other than `add`, in any case, is refused.
+- A reference is any value of an entry, other than its `dn`, `distinguishedName` or `entryDN`, that
+  reads as a whole distinguished name. A path isn't one, nor is text with a bare tab or line break.
+- Only `move` reads references. It refuses a nonempty `member`, `uniqueMember`, `memberOf` or `manager`
+  that isn't one, which includes a URL.
+- A reference is affected if it names the container or anything under it, exported or not. These are
+  listed in file order, between the affected names and the collisions.
+- The report ends with a line for each unaffected reference that already means the new name of an
+  affected record, even if that record collides. A container that's only implied isn't a record.
+- A reference doesn't make a branch or a new parent known. Reporting one never changes the exit code.
