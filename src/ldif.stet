@@ -5,11 +5,79 @@ import ./names { Attribute }
 pub table Mistake | message: Str {
   bad_line        | "expected ATTRIBUTE: TEXT, ATTRIBUTE:: BASE64 or ATTRIBUTE:< URL"
   bad_base64      | "the value after :: isn't base64"
+  stray_space     | "a line that starts with a space continues the one above, and there's nothing there"
+  bad_version     | "only version 1 of LDIF can be read"
+  no_dn           | "a record has to start with dn"
+  late_dn         | "a dn has to be first in its record, so it needs an empty line before it"
+  url_dn          | "a dn can't be a URL"
+  change          | "only entries can be read, so a changetype has to be add"
+  incomplete      | "the search's result code isn't 0, so the export is incomplete"
 }
 
 // `attribute` is as it was written, and `kind` is that in lower case, without its options.
 // `value` is decoded. It's none for a URL, which is never opened.
 pub data Field { attribute: List<u8>, kind: Text, value: List<u8>? }
+
+// An entry is its `dn`, decoded but not yet read as a name, and then its other fields.
+pub type Item = dn(List<u8>) | field(Field)
+
+type Record = entry | search | referral
+
+// `record` is the kind that's being read, or none between two records.
+pub type Reader { record: Record? = none }
+
+pub fn Reader.new() -> Reader { Reader {} }
+
+// Reads the next line, with its continuations joined to it. Returns none if it's no part of an
+// entry. Reading can go on after a failure, to find the other bad lines.
+pub fn Reader.read(edit self, line: [u8]) -> Item? {
+  if line.is_empty() {
+    @record = none
+    return none
+  }
+
+  if line[0] == '#' { return none }
+  if line[0] == ' ' { fail Mistake.stray_space }
+
+  if @record is some(record) { read_in(record, read_field(line)) } else { @start_record(line) }
+}
+
+fn Reader.start_record(edit self, line: [u8]) -> Item? {
+  // If this line is refused, the rest of its record isn't blamed for that too.
+  @record = :entry
+
+  field = read_field(line)
+  match field.kind {
+    "dn" => return :dn(field.value else fail Mistake.url_dn)
+    "search" => @record = :search
+    "ref" => @record = :referral
+    "version" => {
+      @record = none
+      if field.value != "1".bytes { fail Mistake.bad_version }
+    }
+    else => fail Mistake.no_dn
+  }
+
+  none
+}
+
+fn read_in(record: Record, take field: Field) -> Item? {
+  match field.kind {
+    "dn" => fail Mistake.late_dn
+    "changetype" if not is_add(field) => fail Mistake.change
+    "result" if record is :search and not is_success(field) => fail Mistake.incomplete
+    else => if record is :entry { :field(field) } else { none }
+  }
+}
+
+fn is_add(change: Field) -> Bool {
+  change.value is some(value) and value.equals_no_case_ascii("add")
+}
+
+// A result is a code and then its meaning, as in `4 Size limit exceeded`.
+fn is_success(outcome: Field) -> Bool {
+  outcome.value is some(value) and value.cut(' ').0.parse_digits(10) == 0
+}
 
 fn read_field(line: [u8]) -> Field {
   (attribute, some(rest)) = line.cut(':') else fail Mistake.bad_line

@@ -35,3 +35,50 @@ expect read_field(
 expect read_field(
   "cn:: " + each("U", "UGE", "UGE==", "UG E=", "UGF0 ", "UG\rF0", "-_-_", "UA==UA==")
 ) fails Mistake.bad_base64
+
+// Describes each item and each mistake. A bar separates the lines.
+fn outline(export: Str) -> Text {
+  var reader = Reader.new(), seen = List<Text>()
+  for line in export.split('|') {
+    item = reader.read(line) catch mistake {
+      seen.push("({mistake.name})")
+      continue
+    }
+
+    match item {
+      some(:dn(text)) => seen.push(text.utf8_lossy())
+      some(:field(field)) => seen.push(field.kind)
+      none => {}
+    }
+  }
+
+  seen.join(" ")
+}
+
+test outline {
+  "dn: O=a|cn: x|||DN;x:: Tz1i|sn:< y"               => "O=a cn O=b sn"
+  "# dn: O=a|dn: O=b|# x|cn: x"                      => "O=b cn"
+  "version: 1|dn: O=a||Version:1||dn: O=b"           => "O=a O=b"
+  "dn: O=a|version: 2|ref: x|search: 2|result: 4"    => "O=a version ref search result"
+  "ref: x|ref: y|member: O=a||dn: O=b"               => "O=b"
+  "search: 2|result: 0 Success|matchedDN: O=a"       => ""
+  "search: 2|result: 0||search: 3"                   => ""
+  "dn: O=a|changetype: add||dn: O=b|changeType: Add" => "O=a changetype O=b changetype"
+  "version: 2|dn: O=a"                               => "(bad_version) O=a"
+  "cn: x|sn: y||result: 0"                           => "(no_dn) sn (no_dn)"
+  "dn:< O=a|cn: x"                                   => "(url_dn) cn"
+  "dn:: O=a|cn: x"                                   => "(bad_base64) cn"
+  "dn: O=a|| |dn: O=b"                               => "O=a (stray_space) O=b"
+  "dn: O=a|\t|dn: O=b"                               => "O=a (bad_line) (late_dn)"
+  "ref: x|-|y:: z"                                   => "(bad_line) (bad_base64)"
+}
+
+// Skipping it along with the rest of the record would lose an entry.
+expect outline(each("dn: O=a", "ref: x", "search: 2", "cn: x") + "|# x|dn: O=b")
+  .ends_with("(late_dn)")
+
+expect outline("dn: O=a|changetype:" + each(" modify", " modrdn", " delete", " adds", "", "< add"))
+  == "O=a (change)"
+
+expect outline("SEARCH: 2|Result:" + each(" 4 Size limit exceeded", " 10", " 04", " 0x", "", "< 0"))
+  == "(incomplete)"
