@@ -4,6 +4,7 @@ import io
 import system
 import ./directory { Directory, Line }
 import ./explaining
+import ./ldif
 import ./matching
 import ./moves { Move, Preview }
 import ./names { Name, Notation }
@@ -14,17 +15,23 @@ import ./writing
 
 // Untangles directory names, such as 'CN=Doe\, Pat,OU=Sales,DC=example,DC=com'.
 // A name may also be given as a path, such as '/DC=com/DC=example/OU=Sales/CN=Doe, Pat'.
-// A FILE has one name on each line. Without one, the names are read from standard input.
+// A FILE has one name on each line, or is LDIF with --ldif. Without one, standard input is read.
 type Command =
   | explain(name: Text)                 // decode a name's escapes, and list its components
   | to_path(names: List<Text>)          // convert names, or the lines of standard input, to paths
   | to_name(paths: List<Text>)          // convert paths, or the lines of standard input, to names
   | same(first: Text, second: Text)     // say whether two names mean the same entry (exit 1 if not)
   | under(name: Text, container: Text)  // say whether an entry lies under another (exit 1 if not)
-  | duplicates(file: cli.FileOrDash?)   // group the names that mean the same entry
-  | tree(file: cli.FileOrDash?)         // draw the names and their containers as a tree
+  // group the names that mean the same entry
+  | duplicates(file: cli.FileOrDash?, Input)
+  // draw the names and their containers as a tree
+  | tree(file: cli.FileOrDash?, Input)
   // preview a move (exit 1 on a collision)
-  | move(container: Text, file: cli.FileOrDash?, Destination)
+  | move(container: Text, file: cli.FileOrDash?, Destination, Input)
+
+data Input {
+  ldif: Bool,  // read an LDIF export, and not a list of names
+}
 
 data Destination {
   into: Text?,  // the container to move it into
@@ -32,6 +39,7 @@ data Destination {
 }
 
 Command is cli.Cli
+Input is cli.Cli
 Destination is cli.Cli { into as "--into PARENT", to as "--to NAME" }
 
 data Answer { output: Text, exit_code: u8 = 0 }
@@ -48,6 +56,7 @@ spec fn is_all_read() -> Bool {
   reading.check_one_cell never failed
     and reading.read_name never failed
     and reading.read_path never failed
+    and ldif.Reader.read never failed
 }
 
 fn complain(message: Str) { io.print_error("untangle: {message}") }
@@ -64,24 +73,45 @@ fn read_argument<T: Owned>(argument: Str, read: fn([u8]) -> T fails reading.Erro
 
 fn name_argument(argument: Str) -> Name { read_argument(argument, reading.read_name) }
 
-// Passes on each line that isn't blank, with its number. It reports every line that `handle`
-// refuses and then fails, since an answer that left one out could be wrong.
-fn each_line(file: Path?, handle: fn([u8], Int) fails reading.Error) {
-  var number = 0, bad_lines = 0
+// Adds the lines that continue an export's `line` to it, and returns how many there were.
+fn unfold(edit input: io.Reader, edit line: List<u8>) -> Int {
+  var count = 0
+  while not line.is_empty() and input.fill(1) > 0 and input.buffered()[0] == ' ' {
+    continuation = input.read_line() else panic("a line has begun")
+    line.extend(continuation[1..])
+    count += 1
+  }
+
+  count
+}
+
+// Passes on each line of a list that isn't blank, or each unfolded line of an export, with its
+// number. It reports every line that `handle` refuses and then fails, since an answer that left one
+// out could be wrong.
+fn each_line(file: Path?, is_ldif: Bool, handle: fn([u8], Int) fails reading.Error | ldif.Mistake) {
+  var lines_read = 0, bad_lines = 0
   {
     var input = io.reader_or_stdin(file)
-    while input.read_line() is some(line) {
+    while input.read_line() is some(start) {
       // Any refusal so far has been counted.
       invariant bad_lines >= 0 and (bad_lines > 0 or is_all_read())
 
-      number += 1
-      if line.trim().is_empty() { continue }
+      var line = start
+      lines_read += 1
+      number = lines_read
+      if is_ldif {
+        lines_read += unfold(edit input, edit line)
+      } else if line.trim().is_empty() {
+        continue
+      }
 
-      {
-        reading.check_one_cell(line)
-        handle(line, number)
-      } catch e {
-        complain("line {number}: {e.describe()}")
+      handle(line, number) catch e {
+        reason = match e {
+          reading.Error(error) => error.describe()
+          ldif.Mistake(mistake) => mistake.message
+        }
+
+        complain("line {number}: {reason}")
         bad_lines += 1
       }
     }
@@ -94,15 +124,26 @@ fn each_line(file: Path?, handle: fn([u8], Int) fails reading.Error) {
   }
 }
 
-fn each_name(file: Path?, handle: fn(Name, take Line)) {
+// A list's line and an export's `dn` are both read here, so the same rules hold for them.
+fn read_listed(text: [u8], number: Int, handle: fn(Name, take Line)) {
+  reading.check_one_cell(text)
+  handle(reading.read_name(text), Line { number, text: symbols.visible(text) })
+}
+
+fn each_name(file: Path?, is_ldif: Bool, handle: fn(Name, take Line)) {
   claim if succeeds { is_all_read() }
 
-  each_line(file, (text, number) => {
-    handle(reading.read_name(text), Line { number, text: symbols.visible(text) })
+  var export = ldif.Reader.new()
+  each_line(file, is_ldif, (line, number) => {
+    if not is_ldif {
+      read_listed(line, number, handle)
+    } else if export.read(line) is some(:dn(text)) {
+      read_listed(text, number, handle)
+    }
   })
 }
 
-fn read_directory(file: Path?) -> Directory {
+fn read_directory(file: Path?, is_ldif: Bool) -> Directory {
   claim if succeeds { is_all_read() }
   claim before Directory.add(_, added, _) { last reading.read_name returned name and name == added }
   claim before reading.read_name(_) {
@@ -112,7 +153,7 @@ fn read_directory(file: Path?) -> Directory {
   claim if succeeds { Directory.add.calls.size == reading.read_name.calls.size }
 
   var entries = Directory.new()
-  each_name(file, (name, line) => entries.add(name, line))
+  each_name(file, is_ldif, (name, line) => entries.add(name, line))
   entries
 }
 
@@ -132,7 +173,10 @@ fn convert_each(arguments: [Text], to: Notation) -> Answer {
   }
 
   if arguments.is_empty() {
-    each_line(none, (line, _) => output.add("{convert(line, to)}\n"))
+    each_line(none, is_ldif: false, (line, _) => {
+      reading.check_one_cell(line)
+      output.add("{convert(line, to)}\n")
+    })
   }
 
   Answer { output }
@@ -157,7 +201,7 @@ fn read_move(container: Str, destination: Destination) -> Move {
   }
 }
 
-fn read_preview(move: Move, file: Path?) -> Preview {
+fn read_preview(move: Move, file: Path?, is_ldif: Bool) -> Preview {
   claim if succeeds { is_all_read() }
 
   // Each name that's read goes into the preview once, before the next is read.
@@ -169,11 +213,11 @@ fn read_preview(move: Move, file: Path?) -> Preview {
   claim if succeeds { Preview.add.calls.size == reading.read_name.calls.size }
 
   var preview = Preview.new(move)
-  each_name(file, (name, line) => preview.add(name, line))
+  each_name(file, is_ldif, (name, line) => preview.add(name, line))
   preview
 }
 
-fn preview_move(move: Move, file: Path?) -> Answer {
+fn preview_move(move: Move, file: Path?, is_ldif: Bool) -> Answer {
   claim if succeeds { is_all_read() }
 
   // The exit code is 0 only if the finished preview has no collisions.
@@ -183,7 +227,7 @@ fn preview_move(move: Move, file: Path?) -> Answer {
     last Preview.collisions returned found and (result.exit_code == 0) == (found.size == 0)
   }
 
-  preview = read_preview(move, file)
+  preview = read_preview(move, file, is_ldif)
 
   // It's likely a typo or the wrong list, and "no collisions" would pass for an all-clear.
   if preview.renames.is_empty() {
@@ -215,10 +259,12 @@ fn run(command: Command) -> Answer {
       verdict(matching.is_same(name_argument(first), name_argument(second)), "the same")
     :under(name, container) =>
       verdict(matching.is_under(name_argument(name), name_argument(container)), "under")
-    :duplicates(file) => Answer { output: reports.duplicates(read_directory(file?.path())) }
-    :tree(file) => Answer { output: reports.tree(read_directory(file?.path())) }
-    :move(container, file, destination) =>
-      preview_move(read_move(container, destination), file?.path())
+    :duplicates(file, input) => Answer {
+      output: reports.duplicates(read_directory(file?.path(), input.ldif)),
+    }
+    :tree(file, input) => Answer { output: reports.tree(read_directory(file?.path(), input.ldif)) }
+    :move(container, file, destination, input) =>
+      preview_move(read_move(container, destination), file?.path(), input.ldif)
   }
 }
 

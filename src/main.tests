@@ -1,4 +1,5 @@
 // These tests run the real main on a simulated machine.
+import codec
 import shlex
 import unicode
 import server/scenarios { CommandResult, run_command, start_command, write_file }
@@ -522,5 +523,135 @@ test "a reader that goes away ends the tool with 141" with scenarios {
     process = start_command("to-path O=a")
     process.close_output()
     expect process.wait_for_exit(1m) == 141
+  })
+}
+
+const list_commands: [Str] = ["duplicates", "tree", "move O=a --to O=b"]
+
+fn refuses_line(number: Int, message: Str) -> CommandResult {
+  refuses(["line {number}: {message}", "1 line couldn't be read"])
+}
+
+test "an export's tree has its folded and encoded names, and nothing else" with scenarios {
+  export = lines([
+    "# extended LDIF",
+    "# base <dc=com> with scope sub",
+    " tree",
+    "",
+    "version: 1",
+    "dn: ou=Sales,dc=com",
+    "ou: Sales",
+    "",
+    `dn: cn=Doe\2`,
+    " C Pat,ou=Sa",
+    " les,dc=com",
+    "jpegPhoto:< file:///photos/pat.jpg",
+    "manager: cn=Gone,ou=Old,dc=com",
+    "",
+    "dn:: Y249Sm9zw6ksb3U9U2FsZXMsZGM9Y29t",
+    "member: not a name",
+    "",
+    "# search reference",
+    "ref: ldap://zones.example/dc=zones,dc=com",
+    "",
+    "search: 2",
+    "result: 0 Success",
+  ])
+
+  with_tool(() => {
+    expect untangle(["tree", "--ldif"], export)
+      == prints(["dc=com", "└── ou=Sales", "    ├── cn=Doe, Pat", "    └── cn=José"])
+    expect untangle(["tree", "--ldif"], "") == prints([])
+    expect untangle(["tree", "--ldif"], "\u{feff}dn: O=\r\n \r\n a") == prints(["O=a"])
+  })
+}
+
+test "an export's duplicates are shown decoded, at their first lines" with scenarios {
+  export = lines([
+    "version: 1",
+    "",
+    "dn: CN=Pat",
+    "  Doe,DC=com",
+    "",
+    "",
+    "dn: CN=VPN,DC=com",
+    "# a comment that goes on",
+    "  dn: CN=VPN,DC=com",
+    "member: CN=Pat Doe,DC=com",
+    "",
+    "dn::Y249UEFUIERPRSwgZGM9Y29t",
+  ])
+
+  with_tool(() => {
+    write_file("export.ldif", export)
+    expect untangle(["duplicates", "--ldif", "export.ldif"]) == prints([
+      "/DC=com/CN=Pat Doe",
+      "  line 3: CN=Pat Doe,DC=com",
+      "  line 12: cn=PAT DOE, dc=com",
+      "3 names for 2 entries.",
+    ])
+  })
+}
+
+test "an export of a search that was cut short is refused" with scenarios {
+  export =
+    "dn: CN=Lee,OU=Sales,DC=com\n\n# search result\nsearch: 2\nresult: 4 Size limit exceeded\n"
+  with_tool(() => {
+    expect untangle(["move", "OU=Sales,DC=com", "--ldif", "--to", "OU=Field,DC=com"], export)
+      == refuses_line(5, "the search's result code isn't 0, so the export is incomplete")
+  })
+}
+
+test "two records with no empty line between them are refused" with scenarios {
+  export = "dn: CN=Lee,OU=Sa\n les,DC=com\ncn: Lee\ndn: CN=Lee,OU=Field,DC=com\n"
+  with_tool(() => {
+    expect untangle(["tree", "--ldif"], export) == refuses_line(4, ldif.Mistake.late_dn.message)
+  })
+}
+
+test "a dn is refused just as a list's line is, even if it's encoded" with scenarios {
+  text = each("O=a\tleaver", "O=a\rO=b", "O=a\u{2028}", "CN=Doe, Pat", `O="a`, "O=a,")
+  with_tool(() => {
+    for command in list_commands {
+      refusal = run_command(command, text)
+      expect refusal.exit_code == 2
+      expect run_command("{command} --ldif", "dn: {text}\ncn: x") == refusal
+      expect run_command("{command} --ldif", "dn:: {codec.base64(text)}\ncn: x") == refusal
+    }
+  })
+}
+
+test "no command answers around a bad line of an export, wherever it is" with scenarios {
+  (bad, message) = each([
+    ("dn:", "the name is empty"),
+    ("dn:: IA==", "the name is empty"),
+    ("dn:: Tz1hCg==", has_line_break),
+    ("dn:< O=a", ldif.Mistake.url_dn.message),
+    ("dn:: Tz1\n hY", ldif.Mistake.bad_base64.message),
+    (" dn: O=a\n  b", ldif.Mistake.stray_space.message),
+    ("O=a", ldif.Mistake.bad_line.message),
+    ("cn: a\nsn: b", ldif.Mistake.no_dn.message),
+    ("version: 2", ldif.Mistake.bad_version.message),
+  ])
+
+  with_tool(() => {
+    for command in list_commands {
+      for at in 0..=2 {
+        var records: List<Str> = ["dn: CN=x,\n O=a", "dn: O=c\no: c"]
+        records.insert(at, bad)
+        expect run_command("{command} --ldif", records.join("\n\n"))
+          == refuses_line(3 * at + 1, message)
+      }
+    }
+  })
+}
+
+test "every bad line of an export is reported" with scenarios {
+  with_tool(() => {
+    expect untangle(["tree", "--ldif"], "dn: O=a\nchangetype: modify\ndelete: cn\n-\n") == refuses([
+      "line 2: {ldif.Mistake.change.message}",
+      "line 4: {ldif.Mistake.bad_line.message}",
+      "2 lines couldn't be read",
+    ])
   })
 }
