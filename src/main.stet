@@ -51,6 +51,8 @@ const exit_no: u8 = 1
 const exit_refused: u8 = 2
 const exit_output_lost: u8 = 3
 
+const ldif_hint = ". If this is an LDIF export, use --ldif with tree, duplicates or move"
+
 // No text has been refused so far.
 spec fn is_all_read() -> Bool {
   reading.check_one_cell never failed
@@ -111,7 +113,8 @@ fn each_line(file: Path?, is_ldif: Bool, handle: fn([u8], Int) fails reading.Err
           ldif.Mistake(mistake) => mistake.message
         }
 
-        complain("line {number}: {reason}")
+        hint = if not is_ldif and line.lower_ascii().starts_with("dn:") { ldif_hint } else { "" }
+        complain("line {number}: {reason}{hint}")
         bad_lines += 1
       }
     }

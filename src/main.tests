@@ -655,3 +655,17 @@ test "every bad line of an export is reported" with scenarios {
     ])
   })
 }
+
+test "without --ldif, a line that starts with dn: is refused with a hint" with scenarios {
+  line = each("dn: CN=Lee,DC=com", "DN:: Tz1h", "dn:", "dn: O=a\tb")
+  with_tool(() => {
+    for command in list_commands + ["to-path", "to-name"] {
+      refusal = run_command(command, lines(["/O=a", line, "cn: Lee"]))
+      expect refusal.exit_code == 2 and refusal.stdout == ""
+      expect refusal.stderr.lines().map(message => message.contains("--ldif"))
+        == [true, false, false]
+    }
+
+    expect not untangle(["tree", "--ldif"], "dn: {line}").stderr.contains("--ldif")
+  })
+}
