@@ -2,12 +2,21 @@
 // these. Every symbol has to play some role here, so none can be dropped. None of this is built
 // into the program. It shares only `Symbol.byte` and the types of a name with the reader.
 import codec
+import ./levels
 import ./names { Component, Name, Notation, Part, Value }
 import ./spelling { bytes_of, is_bare, pieces }
 import ./symbols { Symbol }
 
 pub spec fn means(text: [u8], name: Name) -> Bool {
   symbols.decoded(text) is some(written) and means_name(unpadded(written), name)
+}
+
+// The text is the name, isn't a path, and has no bare tab or line break.
+pub spec fn is_distinguished(text: [u8], name: Name) -> Bool {
+  means(text, name)
+    and not levels.is_path(text)
+    and not text.has('\t')
+    and not symbols.has_line_break(text)
 }
 
 pub spec fn means_name(written: [Symbol], name: Name) -> Bool {

@@ -110,6 +110,20 @@ pub fn read_path(text: [u8]) -> Name {
   read_name(text)
 }
 
+// Returns the name, if the whole text is a distinguished name. This is for text that needn't be
+// one.
+pub fn as_distinguished(text: [u8]) -> Name? {
+  claim every name: Name { grammar.is_distinguished(text, name) == (result == name) }
+
+  if text.has('\t') or symbols.has_line_break(text) { return none }
+
+  written = trim(symbols.read(text) catch _ { return none })
+  if written.first() == :bare('/') { return none }
+
+  components = read_components(written, :distinguished) catch _ { return none }
+  Name.of(components.reversed())
+}
+
 fn read_symbols(text: [u8]) -> List<Symbol> {
   symbols.read(text) catch e {
     fail match e {
