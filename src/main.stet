@@ -9,6 +9,7 @@ import ./matching
 import ./moves { Move, Preview }
 import ./names { Name, Notation }
 import ./reading
+import ./references { NotAName, References }
 import ./reports
 import ./symbols
 import ./writing
@@ -59,6 +60,7 @@ spec fn is_all_read() -> Bool {
     and reading.read_name never failed
     and reading.read_path never failed
     and ldif.Reader.read never failed
+    and References.add never failed
 }
 
 fn complain(message: Str) { io.print_error("untangle: {message}") }
@@ -90,7 +92,11 @@ fn unfold(edit input: io.Reader, edit line: List<u8>) -> Int {
 // Passes on each line of a list that isn't blank, or each unfolded line of an export, with its
 // number. It reports every line that `handle` refuses and then fails, since an answer that left one
 // out could be wrong.
-fn each_line(file: Path?, is_ldif: Bool, handle: fn([u8], Int) fails reading.Error | ldif.Mistake) {
+fn each_line(
+  file: Path?,
+  is_ldif: Bool,
+  handle: fn([u8], Int) fails reading.Error | ldif.Mistake | NotAName,
+) {
   var lines_read = 0, bad_lines = 0
   {
     var input = io.reader_or_stdin(file)
@@ -111,6 +117,7 @@ fn each_line(file: Path?, is_ldif: Bool, handle: fn([u8], Int) fails reading.Err
         reason = match e {
           reading.Error(error) => error.describe()
           ldif.Mistake(mistake) => mistake.message
+          NotAName(value) => value.describe()
         }
 
         hint = if not is_ldif and line.lower_ascii().starts_with("dn:") { ldif_hint } else { "" }
@@ -133,15 +140,25 @@ fn read_listed(text: [u8], number: Int, handle: fn(Name, take Line)) {
   handle(reading.read_name(text), Line { number, text: symbols.visible(text) })
 }
 
-fn each_name(file: Path?, is_ldif: Bool, handle: fn(Name, take Line)) {
-  claim if succeeds { is_all_read() }
-
-  var export = ldif.Reader.new()
+// An export's entries have other fields too. Each is passed on with its number and its entry's
+// `dn`.
+fn each_name(
+  file: Path?,
+  is_ldif: Bool,
+  handle: fn(Name, take Line),
+  handle_field: fn(ldif.Field, Int, [u8]) fails NotAName,
+) {
+  var export = ldif.Reader.new(), dn = List<u8>()
   each_line(file, is_ldif, (line, number) => {
-    if not is_ldif {
-      read_listed(line, number, handle)
-    } else if export.read(line) is some(:dn(text)) {
-      read_listed(text, number, handle)
+    if not is_ldif { return read_listed(line, number, handle) }
+
+    match export.read(line) {
+      some(:dn(text)) => {
+        dn = text
+        read_listed(dn, number, handle)
+      }
+      some(:field(field)) => handle_field(field, number, dn)
+      none => {}
     }
   })
 }
@@ -156,7 +173,7 @@ fn read_directory(file: Path?, is_ldif: Bool) -> Directory {
   claim if succeeds { Directory.add.calls.size == reading.read_name.calls.size }
 
   var entries = Directory.new()
-  each_name(file, is_ldif, (name, line) => entries.add(name, line))
+  each_name(file, is_ldif, (name, line) => entries.add(name, line), (_, _, _) => {})
   entries
 }
 
@@ -204,7 +221,7 @@ fn read_move(container: Str, destination: Destination) -> Move {
   }
 }
 
-fn read_preview(move: Move, file: Path?, is_ldif: Bool) -> Preview {
+fn read_preview(move: Move, file: Path?, is_ldif: Bool, edit references: References) -> Preview {
   claim if succeeds { is_all_read() }
 
   // Each name that's read goes into the preview once, before the next is read.
@@ -216,7 +233,12 @@ fn read_preview(move: Move, file: Path?, is_ldif: Bool) -> Preview {
   claim if succeeds { Preview.add.calls.size == reading.read_name.calls.size }
 
   var preview = Preview.new(move)
-  each_name(file, is_ldif, (name, line) => preview.add(name, line))
+  each_name(
+    file,
+    is_ldif,
+    (name, line) => preview.add(name, line),
+    (field, number, dn) => { references.add(field, number, dn) },
+  )
   preview
 }
 
@@ -230,7 +252,8 @@ fn preview_move(move: Move, file: Path?, is_ldif: Bool) -> Answer {
     last Preview.collisions returned found and (result.exit_code == 0) == (found.size == 0)
   }
 
-  preview = read_preview(move, file, is_ldif)
+  var references = References.new(move)
+  preview = read_preview(move, file, is_ldif, edit references)
 
   // It's likely a typo or the wrong list, and "no collisions" would pass for an all-clear.
   if preview.renames.is_empty() {
@@ -239,7 +262,7 @@ fn preview_move(move: Move, file: Path?, is_ldif: Bool) -> Answer {
 
   collisions = preview.collisions()
   Answer {
-    output: reports.move(preview, collisions),
+    output: reports.move(preview, collisions, if is_ldif { references } else { none }),
     exit_code: if collisions.is_empty() { 0 } else { exit_no },
   }
 }

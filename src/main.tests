@@ -669,3 +669,113 @@ test "without --ldif, a line that starts with dn: is refused with a hint" with s
     expect not untangle(["tree", "--ldif"], "dn: {line}").stderr.contains("--ldif")
   })
 }
+
+test "a move lists the references into the branch, wherever they're held" with scenarios {
+  export: [Str] = [
+    "dn: OU=Field,DC=com",
+    "changetype: add",
+    "",
+    `dn: CN=Doe\, Pat,OU=Sales,DC=com`,
+    "changetype: add",
+    `distinguishedName: CN=Doe\, Pat,OU=Sales,DC=com`,
+    "objectGUID:: //4ACQrI",
+    "manager:: Q049Sm9zw6ksT1U9U2FsZXMsREM9Y29t",
+    "homeDirectory: /DC=com/OU=Sales/CN=Pat",
+    "",
+    "dn: CN=VPN, DC=com",
+    "changetype: add",
+    `Member;range=0-*: cn=doe\2c pat,ou=sa`,
+    " les,dc=com",
+    `member: CN=Bot\,OU=Sales,DC=com`,
+    "member:",
+    "seeAlso: OU=Sales,DC=com",
+  ]
+
+  with_tool(() => {
+    write_file("export.ldif", export.join("\r\n") + "\r\n")
+    expect run_command("move OU=Sales,DC=com export.ldif --ldif --into OU=Field,DC=com") == prints([
+      "1 name is affected:",
+      `  line 4: CN=Doe\, Pat,OU=Sales,DC=com`,
+      `       -> CN=Doe\, Pat,OU=Sales,OU=Field,DC=com`,
+      "3 references are affected:",
+      "  line 8: manager: CN=José,OU=Sales,DC=com",
+      `       in CN=Doe\, Pat,OU=Sales,DC=com`,
+      "       -> CN=José,OU=Sales,OU=Field,DC=com",
+      `  line 13: Member;range=0-*: cn=doe\2c pat,ou=sales,dc=com`,
+      "        in CN=VPN, DC=com",
+      `        -> cn=doe\, pat,OU=Sales,OU=Field,DC=com`,
+      "  line 17: seeAlso: OU=Sales,DC=com",
+      "        in CN=VPN, DC=com",
+      "        -> OU=Sales,OU=Field,DC=com",
+      "No collisions.",
+    ])
+  })
+}
+
+test "a name that's encoded and folded still collides" with scenarios {
+  export: [Str] = [
+    `dn: CN=Jos\C3\A9,OU=Sales,DC=com`,
+    "",
+    "DN:: Q049Sk9Tw4",
+    " ksT1U9RmllbGQsREM9Y29t",
+    "description: moved from OU=Sales,DC=com",
+  ]
+
+  with_tool(() => {
+    expect run_command("move OU=Sales,DC=com --to OU=Field,DC=com --ldif", export.join("\n"))
+      == prints(
+        [
+          "1 name is affected:",
+          `  line 1: CN=Jos\C3\A9,OU=Sales,DC=com`,
+          "       -> CN=José,OU=Field,DC=com",
+          "No references are affected.",
+          "2 collisions:",
+          "  OU=Sales,DC=com",
+          "    would land on a container of other names: OU=Field,DC=com",
+          "  CN=José,OU=Sales,DC=com",
+          "    would land on line 3: CN=JOSÉ,OU=Field,DC=com",
+        ],
+        1,
+      )
+  })
+}
+
+test "only a move refuses a member that isn't a name" with scenarios {
+  export = lines([
+    "dn: CN=Lee,OU=Sales,DC=com",
+    "",
+    "dn: CN=VPN,DC=com",
+    "description: Doe, Pat",
+    "member: CN=Doe, Pat,OU=Sales,DC=com",
+  ])
+
+  with_tool(() => {
+    reason = "at 'Pat': {reading.Mistake.no_equals.message}"
+    expect run_command("move OU=Sales,DC=com --ldif --to OU=Field,DC=com", export)
+      == refuses_line(5, "member has to be a distinguished name: {reason}")
+    expect run_command("duplicates --ldif", export) == prints(["2 names for 2 entries."])
+  })
+}
+
+test "a reference is shown safely, and so are its attribute and its holder" with scenarios {
+  with_tool(() => {
+    export = "dn: /O=a\u{200b}\nowner;\u{1b}[2J: CN=\u{202e}x,O=a"
+    expect run_command("move O=a --to O=b --ldif", export) == prints([
+      "1 name is affected:",
+      `  line 1: /O=a\E2\80\8B`,
+      "       -> O=b",
+      "1 reference is affected:",
+      `  line 2: owner;\1B[2J: CN=\E2\80\AEx,O=a`,
+      `       in /O=a\E2\80\8B`,
+      `       -> CN=\E2\80\AEx,O=b`,
+      "No collisions.",
+    ])
+  })
+}
+
+test "a reference doesn't show that the branch exists" with scenarios {
+  with_tool(() => {
+    expect run_command("move O=a --to O=b --ldif", "dn: O=c\nmember: CN=x,O=a")
+      == refuses(["the list has nothing at or under O=a"])
+  })
+}

@@ -1,6 +1,7 @@
 // The text that the commands print about a list of names.
 import ./directory { Directory, Id }
 import ./moves { Collision, Preview }
+import ./references { References, Update }
 import ./writing { write_name, write_path, write_path_component }
 
 // Lists each entry that has more than one line, with the ways that it was written.
@@ -37,13 +38,16 @@ pub fn tree(directory: Directory) -> Text {
   output
 }
 
-pub fn move(preview: Preview, collisions: [Collision]) -> Text {
+// Only an export has references.
+pub fn move(preview: Preview, collisions: [Collision], references: read References?) -> Text {
   var output = "{preview.renames.size.with_noun("name is", "names are")} affected:\n"
   for rename in preview.renames {
     label = "  line {rename.line.number}:"
     output.add("{label} {rename.line.text}\n")
     output.add("{"->".pad_start(label.size)} {write_name(rename.after)}\n")
   }
+
+  if references is some(found) { add_updates(edit output, found.affected) }
 
   output.add(
     if collisions.is_empty() {
@@ -64,6 +68,22 @@ pub fn move(preview: Preview, collisions: [Collision]) -> Text {
   }
 
   output
+}
+
+fn add_updates(edit output: Text, updates: [Update]) {
+  output.add(
+    if updates.is_empty() {
+      "No references are affected.\n"
+    } else {
+      "{updates.size.with_noun("reference is", "references are")} affected:\n"
+    }
+  )
+  for update in updates {
+    label = "  line {update.line.number}:"
+    output.add("{label} {update.attribute}: {update.line.text}\n")
+    output.add("{"in".pad_start(label.size)} {update.holder}\n")
+    output.add("{"->".pad_start(label.size)} {write_name(update.after)}\n")
+  }
 }
 
 fn describe_entry(directory: Directory, id: Id) -> Text {
