@@ -779,3 +779,58 @@ test "a reference doesn't show that the branch exists" with scenarios {
       == refuses(["the list has nothing at or under O=a"])
   })
 }
+
+test "a move warns of a reference that a moved entry would inherit" with scenarios {
+  export = lines([
+    "dn: CN=Lee+UID=7,OU=Sales,DC=com",
+    "",
+    "dn: CN=Admins,DC=com",
+    "member: uid=7+cn=LEE,ou=sales,ou=field,dc=com",
+    "member: CN=Kim,OU=Sales,OU=Field,DC=com",
+    "owner: CN=Lee+UID=7,OU=Sales,DC=com",
+  ])
+
+  with_tool(() => {
+    expect run_command("move OU=Sales,DC=com --ldif --into OU=Field,DC=com", export) == prints([
+      "1 name is affected:",
+      "  line 1: CN=Lee+UID=7,OU=Sales,DC=com",
+      "       -> CN=Lee+UID=7,OU=Sales,OU=Field,DC=com",
+      "1 reference is affected:",
+      "  line 6: owner: CN=Lee+UID=7,OU=Sales,DC=com",
+      "       in CN=Admins,DC=com",
+      "       -> CN=Lee+UID=7,OU=Sales,OU=Field,DC=com",
+      "No collisions.",
+      "The list has nothing at OU=Field,DC=com. Check that it exists, and what it holds.",
+      "Line 4 already refers to uid=7+cn=LEE,ou=sales,ou=field,dc=com, which would be a moved entry.",
+    ])
+  })
+}
+
+fn warnings(command: Str, export: [Str]) -> List<Text> {
+  answer = run_command("{command} --ldif", lines(export))
+  expect answer.exit_code == 0
+  answer.stdout.lines().filter(line => line.starts_with("Line ")).map(line => "{line}")
+}
+
+test "only an unaffected reference to a record's new name is warned of, and once" with scenarios {
+  with_tool(() => {
+    // The records come later, and one is there twice. Their container is only implied.
+    export: [Str] = [
+      "dn: O=c",
+      "member: CN=2,O=b",
+      "member: O=b",
+      "member: CN=x,CN=1,O=b",
+      "seeAlso: cn=1\u{7},o=B",
+      "entryDN: CN=1,O=b",
+      "\ndn: CN=1,O=a\n\ndn: CN=2,O=a\n\ndn: cn=2,o=a",
+    ]
+
+    expect warnings("move O=a --to O=b", export) == [
+      "Line 2 already refers to CN=2,O=b, which would be a moved entry.",
+      `Line 5 already refers to cn=1\07,o=B, which would be a moved entry.`,
+    ]
+
+    // This reference moves along with its entry, whose name stays the same.
+    expect warnings("move O=a --to o=A", ["dn: O=a", "member: O=a"]).is_empty()
+  })
+}

@@ -2,7 +2,8 @@
 // They may be stale, so they're kept apart from the Preview, which says what exists.
 import ./directory { Line }
 import ./ldif { Field }
-import ./moves { Move }
+import ./matching { Identity }
+import ./moves { Move, Rename }
 import ./names { Name }
 import ./reading
 import ./symbols
@@ -15,21 +16,43 @@ pub fn NotAName.describe(self) -> Text { "{@attribute} has to be a distinguished
 // A reference into the branch. `line` has its decoded value, and all the text is safe to print.
 pub data Update { line: Line, attribute: Text, holder: Text, after: Name }
 
-pub type References { pub readonly move: Move, pub readonly affected: List<Update> = [] }
+// A reference that isn't affected, but names the container's new name or something under it.
+pub data Bystander { line: Line, target: Identity }
+
+// No other reference can matter to the move, so no other is kept.
+pub type References {
+  pub readonly move: Move,
+  pub readonly affected: List<Update> = [],
+  pub readonly bystanders: List<Bystander> = [],
+}
 
 pub fn References.new(take move: Move) -> References { References { move } }
 
 // `holder` is the decoded `dn` of the entry that has the field.
 pub fn References.add(edit self, field: Field, number: Int, holder: [u8]) {
   target = target_of(field) else return
-  after = @move.apply(target) else return
-  value = field.value else panic("a URL isn't a reference")
-  @affected.push(Update {
-    line: Line { number, text: symbols.visible(value) },
-    attribute: symbols.visible(field.attribute),
-    holder: symbols.visible(holder),
-    after,
-  })
+  if @move.apply(target) is some(after) {
+    @affected.push(Update {
+      line: line_of(field, number),
+      attribute: symbols.visible(field.attribute),
+      holder: symbols.visible(holder),
+      after,
+    })
+  } else if matching.is_within(target, @move.to) {
+    @bystanders.push(Bystander { line: line_of(field, number), target: matching.identity(target) })
+  }
+}
+
+// Returns the unaffected references that a renamed record would inherit along with its new name.
+pub fn References.inherited(self, renames: [Rename]) -> List<Bystander> {
+  if @bystanders.is_empty() { return [] }
+
+  new_names = Set.of(renames.map(rename => matching.identity(rename.after)))
+  @bystanders.filter(bystander => new_names.has(bystander.target))
+}
+
+fn line_of(field: Field, number: Int) -> Line {
+  Line { number, text: symbols.visible(field.value else panic("a URL isn't a reference")) }
 }
 
 // `own_name` repeats the entry's `dn`, and so doesn't refer to anything.

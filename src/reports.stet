@@ -67,6 +67,15 @@ pub fn move(preview: Preview, collisions: [Collision], references: read Referenc
     )
   }
 
+  if references is some(found) {
+    for bystander in found.inherited(preview.renames) {
+      line = bystander.line
+      output.add(
+        "Line {line.number} already refers to {line.text}, which would be a moved entry.\n"
+      )
+    }
+  }
+
   output
 }
 
