@@ -3,6 +3,7 @@ import codec
 import shlex
 import unicode
 import server/scenarios { CommandResult, run_command, start_command, write_file }
+import ./export_model { Export }
 import ./ticket_model { Outcome, Ticket }
 
 const pat = `CN=Doe\, Pat,OU=Sales,DC=example,DC=com`
@@ -832,5 +833,33 @@ test "only an unaffected reference to a record's new name is warned of, and once
 
     // This reference moves along with its entry, whose name stays the same.
     expect warnings("move O=a --to o=A", ["dn: O=a", "member: O=a"]).is_empty()
+  })
+}
+
+test "an export has the same tree and duplicates as its list" (export: Export) with scenarios {
+  written = export.write()
+  with_tool(() => {
+    for command in ["tree", "duplicates"] {
+      from_list = untangle([command], written.list)
+      expect from_list.exit_code == 0
+      expect untangle([command, "--ldif"], written.export) == from_list
+    }
+  })
+}
+
+test "an export's move is its list's, with the model's references" (export: Export) with scenarios {
+  (ticket, written) = (export.ticket, export.write())
+  move = shlex.join(["move", ticket.text(ticket.from), "--to", ticket.text(ticket.to)])
+  with_tool(() => {
+    var expected = run_command(move, written.list)
+    if ticket.outcome(ticket.to) is :report(_, _) {
+      report = expected.stdout.lines().map(line => "{line}")
+      at = report.find_where(line => line.contains("collision")) else panic("it has a heading")
+      (updates, inherited) = export.reference_lines()
+      whole = report[..at] + updates + report[at..] + inherited
+      expected.stdout = lines(whole.map(line => line[..]))
+    }
+
+    expect run_command("{move} --ldif", written.export) == expected
   })
 }

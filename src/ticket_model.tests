@@ -70,11 +70,11 @@ pub fn Ticket.text(self, steps: [Step], is_path: Bool = false) -> Text {
   if is_path { "/" + components.join("/") } else { components.reversed().join(",") }
 }
 
-fn Ticket.printed(self, steps: [Step]) -> Text { write_name(read_name(@text(steps))) }
+pub fn Ticket.printed(self, steps: [Step]) -> Text { write_name(read_name(@text(steps))) }
 
-data Row { number: Int, text: Text, steps: List<Step> }
+pub data Row { number: Int, text: Text, steps: List<Step> }
 
-fn Ticket.rows(self) -> List<Row> {
+pub fn Ticket.rows(self) -> List<Row> {
   var rows = List<Row>(), number = 0
   for line in @lines {
     start: [Step] = match line.start {
@@ -100,7 +100,7 @@ pub fn Ticket.list(self) -> Text {
   list
 }
 
-fn Ticket.is_within(self, steps: [Step], container: [Step]) -> Bool {
+pub fn Ticket.is_within(self, steps: [Step], container: [Step]) -> Bool {
   @entry(steps.first_items(container.size)) == @entry(container)
 }
 
