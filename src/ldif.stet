@@ -31,6 +31,18 @@ pub fn Reader.new() -> Reader { Reader {} }
 // Reads the next line, with its continuations joined to it. Returns none if it's no part of an
 // entry. Reading can go on after a failure, to find the other bad lines.
 pub fn Reader.read(edit self, line: [u8]) -> Item? {
+  // No entry is ever skipped, whatever came before it.
+  claim if succeeds and read_field(line) returns field and field.kind == "dn" {
+    result is some(:dn(text)) and field.value == text
+  }
+
+  // Nor is any of its fields, up to the empty line that ends it.
+  claim if succeeds and result is some(:dn(_)) { @record == :entry }
+  claim if succeeds and old @record == :entry and line.size > 0 {
+    @record == :entry
+      and (line[0] == '#' or (result is some(:field(field)) and read_field(line) == field))
+  }
+
   if line.is_empty() {
     @record = none
     return none
@@ -100,4 +112,15 @@ fn read_value(rest: [u8]) -> List<u8>? {
     else fail Mistake.bad_base64
 
   value
+}
+
+// A value is read as the same bytes, whether it's written as text or in base64.
+pub fn reads_either_way(value: [u8]) -> Bool {
+  claim succeeds and result
+
+  encoded = codec.base64(value)
+  proof codec.base64_round_trip(value, codec.base64_standard)
+  (as_text, as_base64) = (concat([" ", value]), concat([": ", encoded]))
+  prove as_base64[1..].trim_start_chars(" ") == encoded.bytes
+  read_value(as_base64) == value and (value.starts_with(" ") or read_value(as_text) == value)
 }

@@ -63,7 +63,7 @@ proof fn padding_has_no_separators(written: [Symbol], separator: u8) {
   claim bare_count(unpadded(written), separator) == bare_count(written, separator)
 }
 
-proof fn starts_alike(text: [u8], written: [Symbol]) {
+pub proof fn starts_alike(text: [u8], written: [Symbol]) {
   require symbols.decoded(text) == some(written)
   decreases text.size
 

@@ -140,8 +140,7 @@ fn read_listed(text: [u8], number: Int, handle: fn(Name, take Line)) {
   handle(reading.read_name(text), Line { number, text: symbols.visible(text) })
 }
 
-// An export's entries have other fields too. Each is passed on with its number and its entry's
-// `dn`.
+// `handle_field` gets the other fields of an export's entries, each with its number and its `dn`.
 fn each_name(
   file: Path?,
   is_ldif: Bool,
@@ -221,6 +220,11 @@ fn read_move(container: Str, destination: Destination) -> Move {
   }
 }
 
+spec fn is_every_field_added() -> Bool {
+  References.add.calls.size
+    == ldif.Reader.read.calls.count(call => call.result is some(some(:field(_))))
+}
+
 fn read_preview(move: Move, file: Path?, is_ldif: Bool, edit references: References) -> Preview {
   claim if succeeds { is_all_read() }
 
@@ -232,12 +236,20 @@ fn read_preview(move: Move, file: Path?, is_ldif: Bool, edit references: Referen
 
   claim if succeeds { Preview.add.calls.size == reading.read_name.calls.size }
 
+  // Each of an entry's other fields is looked at once, as a possible reference.
+  claim before References.add(_, added, _, _) {
+    last ldif.Reader.read returned some(:field(field)) and field == added
+  }
+
+  claim before ldif.Reader.read(_, _) { not is_all_read() or is_every_field_added() }
+  claim if succeeds { is_every_field_added() }
+
   var preview = Preview.new(move)
   each_name(
     file,
     is_ldif,
     (name, line) => preview.add(name, line),
-    (field, number, dn) => { references.add(field, number, dn) },
+    (field, number, dn) => references.add(field, number, dn),
   )
   preview
 }

@@ -113,11 +113,16 @@ pub fn read_path(text: [u8]) -> Name {
 // Returns the name, if the whole text is a distinguished name. This is for text that needn't be
 // one.
 pub fn as_distinguished(text: [u8]) -> Name? {
-  claim every name: Name { grammar.is_distinguished(text, name) == (result == name) }
+  claim every name: Name {
+    if grammar.is_distinguished(text, name) { result == name }
+  }
+
+  claim if result is some(name) { grammar.is_distinguished(text, name) }
 
   if text.has('\t') or symbols.has_line_break(text) { return none }
 
   written = trim(symbols.read(text) catch _ { return none })
+  proof if symbols.decoded(text) is some(whole) { levels.starts_alike(text, whole) }
   if written.first() == :bare('/') { return none }
 
   components = read_components(written, :distinguished) catch _ { return none }

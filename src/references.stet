@@ -1,8 +1,9 @@
 // The values of an export that name other entries, such as members and managers.
 // They may be stale, so they're kept apart from the Preview, which says what exists.
 import ./directory { Line }
+import ./grammar
 import ./ldif { Field }
-import ./matching { Identity }
+import ./matching { Identity, keys_of }
 import ./moves { Move, Rename }
 import ./names { Name }
 import ./reading
@@ -26,10 +27,32 @@ pub type References {
   pub readonly bystanders: List<Bystander> = [],
 }
 
-pub fn References.new(take move: Move) -> References { References { move } }
+pub fn References.new(take move: Move) -> References {
+  claim result.move == old move, result.affected.size == 0, result.bystanders.size == 0
+
+  References { move }
+}
 
 // `holder` is the decoded `dn` of the entry that has the field.
 pub fn References.add(edit self, field: Field, number: Int, holder: [u8]) {
+  claim fails == is_refused(field)
+  claim @move == old @move
+
+  // A reference into the branch is added to the end, and only the container's share of it changes.
+  claim every target: Name {
+    if refers_to(field, target) and @move.takes(keys_of(target)) {
+      @affected.size == (old @affected).size + 1
+        and (old @affected).is_prefix_of(@affected)
+        and @affected.last() is some(update)
+        and update.line.number == number
+        and update.after == @move.to + target[@move.from.size..]
+    }
+  }
+
+  // Nothing else is.
+  claim @affected == old @affected
+    or any target: Name { refers_to(field, target) and @move.takes(keys_of(target)) }
+
   target = target_of(field) else return
   if @move.apply(target) is some(after) {
     @affected.push(Update {
@@ -45,6 +68,12 @@ pub fn References.add(edit self, field: Field, number: Int, holder: [u8]) {
 
 // Returns the unaffected references that a renamed record would inherit along with its new name.
 pub fn References.inherited(self, renames: [Rename]) -> List<Bystander> {
+  claim every bystander: Bystander {
+    result.has(bystander)
+      == (@bystanders.has(bystander)
+        and any rename in renames { keys_of(rename.after) == bystander.target })
+  }
+
   if @bystanders.is_empty() { return [] }
 
   new_names = Set.of(renames.map(rename => matching.identity(rename.after)))
@@ -66,6 +95,11 @@ table content_of(kind: Str) -> Content {
 
 // Returns the name that the field refers to, if it's a reference.
 fn target_of(field: Field) -> Name? {
+  claim fails == is_refused(field)
+  claim if succeeds {
+    every name: Name { refers_to(field, name) == (result == name) }
+  }
+
   content = content_of(field.kind)
   if content is :own_name { return none }
   if field.value is some(value) and reading.as_distinguished(value) is some(name) { return name }
@@ -88,4 +122,16 @@ fn why_not_a_name(field: Field) -> Text {
   }
 
   "a path doesn't count"
+}
+
+spec fn refers_to(field: Field, name: Name) -> Bool {
+  field.kind is not "distinguishedname" | "entrydn"
+    and field.value is some(value)
+    and grammar.is_distinguished(value, name)
+}
+
+spec fn is_refused(field: Field) -> Bool {
+  field.kind is "member" | "uniquemember" | "memberof" | "manager"
+    and (if field.value is some(value) { value.size > 0 })
+    and every name: Name { not refers_to(field, name) }
 }
