@@ -119,7 +119,6 @@ pub fn reads_either_way(value: [u8]) -> Bool {
   claim succeeds and result
 
   encoded = codec.base64(value)
-  proof codec.base64_round_trip(value, codec.base64_standard)
   (as_text, as_base64) = (concat([" ", value]), concat([": ", encoded]))
   prove as_base64[1..].trim_start_chars(" ") == encoded.bytes
   read_value(as_base64) == value and (value.starts_with(" ") or read_value(as_text) == value)
