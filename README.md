@@ -1,8 +1,8 @@
 # untangle
 
 Decodes directory distinguished names, says which of them mean the same entry, converts them to and
-from paths, draws their tree, and previews the move of a branch. It only reads the names that you
-give it, and never contacts a directory.
+from paths, draws their tree, and previews the move of a branch. It only reads the names or the LDIF
+export that you give it, and never contacts a directory.
 
 Build it with `stet release -o out/untangle`, and put `out` on your PATH.
 
@@ -85,6 +85,42 @@ It can only see collisions with the entries in the list and their containers. Pu
 name on each line. A name with a bare tab is refused, so remove any second column, and write a tab in
 a value as `\09`.
 
+## An LDIF export
+
+With `--ldif`, `duplicates`, `tree` and `move` read an export, such as ldapsearch or ldifde writes.
+Each record's `dn` counts as one line of a list, even if it's folded or in base64. An export that has
+changes other than additions, or whose search says that it didn't finish, is refused.
+
+`move` also lists the references into the branch: the other values that are distinguished names.
+
+    $ cat export.ldif
+    dn: CN=Lee,OU=Sales,DC=com
+    mail: lee@example.com
+
+    dn: CN=VPN,DC=com
+    member: CN=Lee,OU=Sa
+     les,DC=com
+
+    dn:: Q049QWRtaW5zLERDPWNvbQ==
+    member: CN=Lee,OU=Field,DC=com
+
+    $ untangle move 'OU=Sales,DC=com' export.ldif --ldif --to 'OU=Field,DC=com'
+    1 name is affected:
+      line 1: CN=Lee,OU=Sales,DC=com
+           -> CN=Lee,OU=Field,DC=com
+    1 reference is affected:
+      line 5: member: CN=Lee,OU=Sales,DC=com
+           in CN=VPN,DC=com
+           -> CN=Lee,OU=Field,DC=com
+    No collisions.
+    Line 9 already refers to CN=Lee,OU=Field,DC=com, which would be a moved entry.
+
+The last line warns that Lee would inherit someone else's place in Admins. A reference may be stale,
+so it never shows that an entry exists, and reporting one doesn't change the exit code. `move` refuses
+a nonempty `member`, `uniqueMember`, `memberOf` or `manager` that isn't a distinguished name.
+
+## Exit codes
+
 The exit code is 0 for success or yes, 1 for no or a collision, 2 for input that can't be used, and
 3 if output was lost.
 
@@ -100,6 +136,12 @@ The exit code is 0 for success or yes, 1 for no or a collision, 2 for input that
 - **Two names with only a space between them are read as one,** since a value may have a bare `=`, as
   in `CN=a=b`. Whatever follows a space is taken as more of the name, so a remark or a second name
   there can hide a collision.
+- **An export has to be UTF-8,** though values other than names may be binary. Convert a UTF-16 one,
+  as `ldifde -u` writes, first.
+- **A name inside a longer value isn't found,** as in `gPLink`, or in a `uniqueMember` that ends in
+  `#'0101'B`. Nor is one behind a URL, which is never opened.
+- **Only the references in the export are found.** If the server gave just part of a large group, as
+  `member;range=0-1499` shows, the other members aren't listed.
 
 ## What's proved, and what's tested
 
@@ -131,6 +173,14 @@ Proved, for every input:
 - **Lists.** Every name that's read from a list is taken into account. Each entry is held once, with
   its containers and just its own lines. Once any text has been refused as a name, no answer is
   printed, and the exit code is 2.
+- **Exports.** A value is read as the same bytes whether it's text or base64. Once a line's attribute
+  is recognized as `dn`, neither it nor any other field of its record is skipped. Once any line has
+  been refused, no answer is printed, and the exit code is 2.
+- **References.** A move looks at each of those other fields once. It finds one to be affected exactly
+  when its value is a distinguished name at or under the container, and its attribute isn't
+  `distinguishedName` or `entryDN`. The new name has the container's new name, and the reference's own
+  inner components untouched. A value is refused exactly when it's a nonempty `member`,
+  `uniqueMember`, `memberOf` or `manager` that isn't a distinguished name.
 
 The proofs don't rule out a crash, such as from running out of memory. That the written text is valid
 UTF-8 is checked on every call, and the program stops if it isn't.
@@ -146,6 +196,11 @@ Only tested:
   that, it would refuse its own output.
 - Splitting the input into lines and skipping blank ones, and that each command passes the right
   arguments and results from one proved step to the next.
+- Joining an export's folded lines and numbering them, recognizing its attributes, and which lines and
+  records are refused or skipped. So it's only tested that an export gives the same tree, duplicates
+  and collisions as a list of its names, on exports that are folded and encoded at random.
+- The holder and the text shown for each reference, and the warnings about references to a new name.
+  These are compared with a plain model on the same exports.
 - That every name on the command line is read, and that a second destination is refused.
 - The text of the reports, including the words "No collisions", the order of the tree and the groups
   of duplicates. The answers of `same` and `under`, the whole reports of `duplicates` and `move`,
@@ -155,4 +210,7 @@ Only tested:
 Nothing has been compared with a real directory server.
 
 The whole list is kept in memory. A million names of about 60 bytes take up to 10 seconds and 900 MB.
+Of an export, only the names and the references that matter to the move are kept. With 200,000 entries
+of ten attributes each, a tree takes about a second, and a move that affects 200,000 references takes
+4 seconds and 500 MB. If all two million values are affected, it takes 15 seconds and 2.3 GB.
 A tree, or a list of collisions, grows with the square of a name's depth.
