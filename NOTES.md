@@ -1,16 +1,13 @@
 # Notes
 
 ## Open questions
-- Should a `search` record with no `result` line be refused as incomplete? It gives no code, so it's
-  skipped, just as an export with no `search` record is accepted.
-- Should `move` refuse a partial list of members, such as `member;range=0-1499`? Options are ignored,
-  so it's read like any other, and the members that the server left out aren't listed.
-- Should a `uniqueMember` be read without its optional ending, such as `#'0101'B`? The whole value
-  reads as a name whose outermost value has that ending, so it's neither refused nor listed.
+- Should `to-path --short` drop every attribute, as the consoles do? They show `OU=Sales` as
+  `example.com/Sales`, and `CN=Lee,CN=Users` as `example.com/Users/Lee`, but `to-name` reads those as
+  other entries. So rule 1 wins, and it writes `example.com/OU=Sales` and `example.com/CN=Users/Lee`.
 
 ## Rules that must always hold
 1. A name or a path that the program writes reads back as exactly the same values, including a value
-   with a tab in it.
+   with a tab in it. A short path does too, and with the same attributes, though maybe respelled.
 2. An escaped comma never creates a level. An entry lies under another only by whole components.
 3. The order of the parts that a plus sign joins never changes which entry a name means.
 4. A move lists every name in the branch and no other, and changes only the container's share of it.
@@ -25,6 +22,9 @@
 10. A move lists every reference into the branch and no other, and changes only the container's share
     of it.
 11. An export with anything refused in it gets no answer.
+12. Only `to-name` reads a short path, and only `to-path --short` writes one. They change no other
+    answer.
+13. Each operand or nonblank line that's converted gives one line of output, in order.
 
 ## Other rules
 - Names follow RFC 4514. Spaces around `,` `+` and `=`, a value in double quotes, `\/` and an `OID.`
@@ -32,7 +32,7 @@
 - A bare `=` in a value is valid, so two names with only a space between them are read as one.
 - A path keeps its attributes, as in `/DC=com/DC=example/OU=Sales`.
 - A path has a name's escapes, except that `/` needs one and `,` `;` `<` `>` don't.
-- `to-name` refuses text that doesn't start with a slash.
+- `to-name` refuses text that doesn't start with a slash, or with a domain and a slash.
 - The empty name and the path `/` are refused. An empty value is allowed.
 - A list's blank lines are skipped, including those of nothing but spaces and tabs. Every bad line of
   a list or an export is reported, and then there's no answer at all.
@@ -56,7 +56,7 @@
   Teletex is taken as Latin-1. Any other, such as an octet string, matches only the same bytes.
 - A part that's repeated in a component counts once in a comparison.
 - An entry doesn't lie under itself.
-- Converting keeps case, attributes' spellings and the order of parts.
+- Converting keeps case, the order of parts, and the spelling of each attribute that's written.
 - Control and invisible characters are printed as hex escapes, and so is a space at either end of a
   value that the program writes.
 - A listed name's containers exist too, so they're drawn and can collide. The tree spells each entry
@@ -69,6 +69,20 @@
 - A move is refused if the list has nothing at or under the container. If the list doesn't show that
   the new parent exists, the preview says so, and the exit code is unchanged.
 
+## Other rules for a short path
+- A domain is two or more labels of ASCII letters, digits and hyphens, joined by dots, with no escapes
+  or quotes. Each label is a `DC`. Spaces may come before the domain, but not between it and its slash.
+- A level with a bare `=` is read as in a path. Any other is one value, written as in a path, so a `+`
+  in it needs a backslash. It's a `CN` if it's the last level, and otherwise an `OU`.
+- `example.com/` is the domain itself. A domain without its slash is refused, and so is any other level
+  that's empty or only spaces. `""` is an empty value.
+- `--short` takes as the domain all of the outermost components that are each one `DC` whose value is a
+  label, and isn't `#hex`. With fewer than two, it writes the usual path.
+- It leaves out an attribute only if the level has one part, with the attribute that its place implies,
+  and a value that isn't empty and has no `=`. Any other level is written as in a path.
+- `DC`, `OU` and `CN` are recognized in any spelling that matches. One that's left out reads back in
+  capitals.
+
 ## Other rules for an export (`--ldif`)
 - Lines end in LF or CR LF. A line that starts with a space continues the nonempty line above, without
   that space, and is refused if there's none. Joined lines take the first one's number.
@@ -77,7 +91,7 @@
 - Every other line is `attribute: text`, `attribute:: base64` or `attribute:< URL`. Spaces after the
   marker are skipped, and those at the end are part of the value.
 - An attribute is a word or a number, as in a name. It's recognized regardless of case and of anything
-  after a semicolon.
+  after a semicolon, so a partial `member;range=0-1499` is read like any other members.
 - Base64 has to be exactly as RFC 4648 writes it, with its padding and without spaces. It's checked in
   every line, even one that's otherwise skipped.
 - A URL is never opened, and is never a name.
@@ -85,10 +99,12 @@
   that's empty or blank, or isn't first in its record, is refused. Other values may be binary.
 - `version: 1` is skipped before any record, and any other version there is refused.
 - A record that starts with `ref` or `search` is skipped. A search whose `result` code isn't 0 is
-  refused as incomplete. A record that starts with anything else is refused.
+  refused as incomplete, and one with no `result` is skipped. A record that starts with anything else
+  is refused.
 - A `changetype` other than `add`, in any case, is refused.
 - A reference is any value of an entry, other than its `dn`, `distinguishedName` or `entryDN`, that
   reads as a whole distinguished name. A path isn't one, nor is text with a bare tab or line break.
+- A `uniqueMember`'s ending, such as `#'0101'B`, is read as more of its outermost value.
 - Only `move` reads references. It refuses a nonempty `member`, `uniqueMember`, `memberOf` or `manager`
   that isn't one, which includes a URL.
 - A reference is affected if it names the container or anything under it, exported or not. These are
