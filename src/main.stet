@@ -16,6 +16,7 @@ import ./writing
 
 // Untangles directory names, such as 'CN=Doe\, Pat,OU=Sales,DC=example,DC=com'.
 // A name may also be given as a path, such as '/DC=com/DC=example/OU=Sales/CN=Doe, Pat'.
+// to-name also reads a short path, such as 'example.com/Sales/Doe, Pat'.
 // A FILE has one name on each line, or is LDIF with --ldif. Without one, standard input is read.
 type Command =
   | explain(name: Text)                 // decode a name's escapes, and list its components
@@ -59,6 +60,7 @@ spec fn is_all_read() -> Bool {
   reading.check_one_cell never failed
     and reading.read_name never failed
     and reading.read_path never failed
+    and reading.read_any_path never failed
     and ldif.Reader.read never failed
     and References.add never failed
 }
@@ -179,7 +181,7 @@ fn read_directory(file: Path?, is_ldif: Bool) -> Directory {
 fn convert(text: [u8], to: Notation) -> Text {
   match to {
     :path => writing.write_path(reading.read_name(text))
-    :distinguished => writing.write_name(reading.read_path(text))
+    :distinguished => writing.write_name(reading.read_any_path(text))
   }
 }
 
@@ -314,6 +316,8 @@ fn main() -> u8 {
   // Separate lines or columns are never read as one name, wherever they come from.
   claim before reading.read_name(text) { not symbols.has_line_break(text) }
   claim before reading.read_name(text) { not text.has('\t') }
+  claim before reading.read_any_path(text) { not symbols.has_line_break(text) }
+  claim before reading.read_any_path(text) { not text.has('\t') }
 
   // A move that has collisions never exits with 0.
   claim every Preview.collisions returned found { found.size == 0 or result != 0 }

@@ -863,3 +863,61 @@ test "an export's move is its list's, with the model's references" (export: Expo
     expect run_command("{move} --ldif", written.export) == expected
   })
 }
+
+test "short paths become names, along with other paths" with scenarios {
+  with_tool(() => {
+    paths: [Str] = [
+      "example.com/Sales/Doe, Pat",
+      `corp.Example-1.com/Staff/R\/D/Lee`,
+      "example.com/Lee",
+    ]
+    expect untangle(["to-name"] + paths) == prints([
+      pat,
+      "CN=Lee,OU=R/D,OU=Staff,DC=corp,DC=Example-1,DC=com",
+      "CN=Lee,DC=example,DC=com",
+    ])
+
+    expect untangle(["to-name"], "example.com/\r\n\n/DC=com/OU=Sales\nexample.com/Sales/UID=pd\n")
+      == prints(["DC=example,DC=com", "OU=Sales,DC=com", "UID=pd,{sales}"])
+  })
+}
+
+test "a short path needs a domain, its slash and no empty level" with scenarios {
+  with_tool(() => {
+    expect untangle(["to-name"], "example.com/Sales/Lee\nexample.com/Sales//Kim\n")
+      == refuses_line(2, "a separator has nothing on one side of it")
+    expect untangle(["to-name", "Sales/Lee"])
+      == refuses(["'Sales/Lee': a path has to start with a slash"])
+    expect untangle(["to-name", "example.com"])
+      == refuses(["'example.com': a domain needs a slash after it, as in example.com/"])
+  })
+}
+
+test "a short path with a bare tab or line break is refused" with scenarios {
+  (bad, message) = each([("\t", has_tab), ("\r", has_line_break), ("\u{2028}", has_line_break)])
+  text = "example.com/Lee{bad}example.com/Kim"
+  with_tool(() => {
+    expect untangle(["to-name"], text) == refuses_line(1, message)
+    expect untangle(["to-name", text]) == refuses(["'{symbols.visible(text)}': {message}"])
+  })
+}
+
+test "only to-name reads a short path" with scenarios {
+  short = each("example.com/Sales/Lee", "example.com/", "example.com/UID=pd", "2.5.4.3/CN=a,O=a")
+  with_tool(() => {
+    var answers = [untangle(["same", short, "CN=Lee,{sales}"])].list()
+    for command in name_places.filter(place => not place.starts_with("to-name")) {
+      answers.push(untangle(with_name(command, short), "O=a"))
+    }
+
+    for command in list_commands + ["to-path"] {
+      answers.push(run_command(command, "O=a\n{short}"))
+    }
+
+    for command in list_commands {
+      answers.push(run_command("{command} --ldif", "dn: O=a\n\ndn: {short}"))
+    }
+
+    for answer in answers { expect answer.exit_code == 2 and answer.stdout == "" }
+  })
+}

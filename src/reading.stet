@@ -5,6 +5,7 @@ import codec
 import ./grammar
 import ./levels
 import ./names { Attribute, Component, Encoding, Name, Notation, Part, Value }
+import ./short_paths { Domain, Label, Level, ShortPath }
 import ./spelling
 import ./symbols { Symbol }
 
@@ -13,6 +14,7 @@ pub table Mistake | message: Str {
   line_break      | "a name has to be on one line, and a line break in a value needs a hex escape, such as \\0A"
   tab             | "a name can't have a bare tab: a second column has to be removed, and a tab in a value is written \\09"
   not_a_path      | "a path has to start with a slash"
+  no_slash        | "a domain needs a slash after it, as in example.com/"
   empty_part      | "a separator has nothing on one side of it"
   bad_escape      | "a backslash needs a special character or two hex digits after it"
   unclosed_quote  | "a double quote is never closed"
@@ -85,16 +87,19 @@ fn first_bad_part(text: [u8], notation: Notation) -> [u8] {
   for index, part in parts {
     // What comes before a path's first slash isn't a part.
     if index > 0 or notation is :distinguished {
-      _ = read_part(part, notation) catch _ {
-        first = start + (part.find_where(symbol => symbol != :bare(' ')) else 0)
-        return symbols.source(text, first, first + trim(part).size)
-      }
+      _ = read_part(part, notation) catch _ { return trimmed_source(text, start, part) }
     }
 
     start += part.size + 1
   }
 
   panic("a part was refused")
+}
+
+// Returns the text of `piece`, whose first symbol is number `start`, without the spaces around it.
+fn trimmed_source(text: [u8], start: Int, piece: [Symbol]) -> [u8] {
+  first = start + (piece.find_where(symbol => symbol != :bare(' ')) else 0)
+  symbols.source(text, first, first + trim(piece).size)
 }
 
 // Reads only a path. Without its first slash, `DC=com/DC=example` would be one component of a name.
@@ -108,6 +113,57 @@ pub fn read_path(text: [u8]) -> Name {
   if not text.trim_start_chars(" ").starts_with("/") { fail Error { mistake: :not_a_path } }
 
   read_name(text)
+}
+
+// Reads a path or a short path. No domain starts with a slash, so they can't be confused.
+pub fn read_any_path(text: [u8]) -> Name {
+  if read_short_path(text) is some(path) { path.name() } else { read_path(text) }
+}
+
+// Returns none if the text doesn't start with a domain.
+fn read_short_path(text: [u8]) -> ShortPath? {
+  (start, after_slash) = text.trim_start_chars(" ").cut('/')
+  domain = try read_domain(start)
+  rest = after_slash else fail Error { mistake: :no_slash }
+  written = read_symbols(rest)
+  levels = read_levels(written) catch mistake {
+    fail Error { mistake, place: symbols.visible(first_bad_level(rest)) }
+  }
+
+  ShortPath { domain, levels }
+}
+
+fn read_domain(text: [u8]) -> Domain? {
+  var labels = List<Label>()
+  for label in text.split_where(byte => byte == '.') { labels.push(try Label.of(try label.utf8())) }
+  Domain.of(labels)
+}
+
+fn read_levels(written: [Symbol]) -> List<Level> {
+  if trim(written).is_empty() { [] } else { split(written, '/').map(level => read_level(level)) }
+}
+
+fn read_level(written: [Symbol]) -> Level {
+  if written.has(:bare('=')) { return :explicit(read_component(written, :path)) }
+
+  // These are the mistakes that a path would have.
+  value = trim(written)
+  if value.is_empty() { fail Mistake.empty_part }
+  if value.has(:bare('+')) { fail Mistake.no_equals }
+
+  :implied(read_value(value, :path))
+}
+
+// Returns the level just as it was written.
+fn first_bad_level(text: [u8]) -> [u8] {
+  written = symbols.read(text) catch _ { panic("the text has been decoded once already") }
+  var start = 0
+  for level in split(written, '/') {
+    _ = read_level(level) catch _ { return trimmed_source(text, start, level) }
+    start += level.size + 1
+  }
+
+  panic("a level was refused")
 }
 
 // Returns the name, if the whole text is a distinguished name. This is for text that needn't be

@@ -128,3 +128,53 @@ test "a damaged name is refused, or reads as one that can be written again" {
     }
   }
 }
+
+test "a short path means what the path with its attributes does" {
+  (short, path) = each([
+    ("", ""),
+    ("  ", ""),
+    ("Lee", "/CN=Lee"),
+    (" a b / c /Doe, Pat <x>; ", "/OU=a b/OU=c/CN=Doe, Pat <x>;"),
+    ("CN=Users/Lee", "/CN=Users/CN=Lee"),
+    ("Sales/ uid = pd + CN=a=b", "/OU=Sales/uid=pd+CN=a=b"),
+    (`a\=b/a\3Db/"a=b/c+d"`, `/OU=a=b/OU=a=b/CN=a=b\/c\+d`),
+    (`a\\/b\/c/\20`, `/OU=a\\/OU=b\/c/CN=\20`),
+    (`""/#0c0161/\#1`, `/OU=/OU=#0c0161/CN=\#1`),
+    ("example.org/a.b", "/OU=example.org/CN=a.b"),
+  ])
+
+  expect read_any_path(" 1.Ex-2.com/{short}") == read_path("/DC=com/DC=Ex-2/DC=1{path}")
+}
+
+test "a short path's bad level is refused, and shown as it was written" {
+  (level, mistake) = each([
+    ("", Mistake.empty_part),
+    ("R+D", Mistake.no_equals),
+    ("CN=a+b", Mistake.no_equals),
+    ("a b=c", Mistake.bad_attribute),
+    ("=", Mistake.bad_attribute),
+    (`a "b/\2c"`, Mistake.stray_quote),
+    ("#1 Team", Mistake.bad_encoding),
+    (`\ff`, Mistake.not_utf8),
+  ])
+
+  for text in ["a.b/{level}/x+y", `a.b/\41/"/"/` + level, "a.b/x/  {level}  /y"] {
+    expect read_any_path(text) fails Error(e) and e == Error { mistake, place: level }
+  }
+}
+
+expect read_any_path(`a.b/CORP\pat`) fails Error { mistake: :bad_escape, place: `\pat` }
+expect read_any_path(`a.b/"x/y`) fails Error { mistake: :unclosed_quote, .. }
+expect read_any_path("a.b") fails Error { mistake: :no_slash, .. }
+
+test "what doesn't start with a domain is refused as it is for a path" {
+  start = each("a", ".a", "a.", "a..b", ".", "a.b ", "a. b", "é.b", `\61.b`, `"a".b`, "DC=a.b")
+  expect read_any_path(start + each("/", "/x", `/\`)) fails Error { mistake: :not_a_path, .. }
+}
+
+test "only ASCII letters, digits and hyphens can be in a label" {
+  allowed = "abcdefghijklmnopqrstuvwxyzABCDEFGHIJKLMNOPQRSTUVWXYZ0123456789-"
+  for byte in 0..256 {
+    expect (read_domain(concat(["a.", [u8(byte)]])) is not none) == allowed.bytes.has(u8(byte))
+  }
+}
