@@ -7,7 +7,7 @@ import ./explaining
 import ./ldif
 import ./matching
 import ./moves { Move, Preview }
-import ./names { Name, Notation }
+import ./names { Name }
 import ./reading
 import ./references { NotAName, References }
 import ./reports
@@ -20,7 +20,7 @@ import ./writing
 // A FILE has one name on each line, or is LDIF with --ldif. Without one, standard input is read.
 type Command =
   | explain(name: Text)                 // decode a name's escapes, and list its components
-  | to_path(names: List<Text>)          // convert names, or the lines of standard input, to paths
+  | to_path(names: List<Text>, Style)   // convert names, or the lines of standard input, to paths
   | to_name(paths: List<Text>)          // convert paths, or the lines of standard input, to names
   | same(first: Text, second: Text)     // say whether two names mean the same entry (exit 1 if not)
   | under(name: Text, container: Text)  // say whether an entry lies under another (exit 1 if not)
@@ -30,6 +30,10 @@ type Command =
   | tree(file: cli.FileOrDash?, Input)
   // preview a move (exit 1 on a collision)
   | move(container: Text, file: cli.FileOrDash?, Destination, Input)
+
+data Style {
+  short: Bool,  // write short paths, such as example.com/Sales/Lee
+}
 
 data Input {
   ldif: Bool,  // read an LDIF export, and not a list of names
@@ -41,6 +45,7 @@ data Destination {
 }
 
 Command is cli.Cli
+Style is cli.Cli
 Input is cli.Cli
 Destination is cli.Cli { into as "--into PARENT", to as "--to NAME" }
 
@@ -178,14 +183,17 @@ fn read_directory(file: Path?, is_ldif: Bool) -> Directory {
   entries
 }
 
-fn convert(text: [u8], to: Notation) -> Text {
+type Form = name | path | short_path
+
+fn convert(text: [u8], to: Form) -> Text {
   match to {
     :path => writing.write_path(reading.read_name(text))
-    :distinguished => writing.write_name(reading.read_any_path(text))
+    :short_path => writing.write_shortened(reading.read_name(text))
+    :name => writing.write_name(reading.read_any_path(text))
   }
 }
 
-fn convert_each(arguments: [Text], to: Notation) -> Answer {
+fn convert_each(arguments: [Text], to: Form) -> Answer {
   claim if succeeds { is_all_read() }
 
   var output = ""
@@ -293,8 +301,8 @@ fn run(command: Command) -> Answer {
 
   match command {
     :explain(name) => Answer { output: explaining.explain(name_argument(name)) }
-    :to_path(names) => convert_each(names, :path)
-    :to_name(paths) => convert_each(paths, :distinguished)
+    :to_path(names, style) => convert_each(names, if style.short { :short_path } else { :path })
+    :to_name(paths) => convert_each(paths, :name)
     :same(first, second) =>
       verdict(matching.is_same(name_argument(first), name_argument(second)), "the same")
     :under(name, container) =>

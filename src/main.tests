@@ -27,6 +27,7 @@ const staff: [Str] = [
 const name_places: [Str] = [
   "explain NAME",
   "to-path O=a NAME",
+  "to-path --short O=a NAME",
   "to-name NAME",
   "same NAME O=a",
   "same O=a NAME",
@@ -96,7 +97,7 @@ test "every bad line is reported, safely, and there's no answer" with scenarios 
 }
 
 test "no command answers around a bad line, wherever it is" with scenarios {
-  command = each("to-path", "to-name", "duplicates", "tree", "move O=a --to O=b")
+  command = each("to-path", "to-path --short", "to-name", "duplicates", "tree", "move O=a --to O=b")
   with_tool(() => {
     for at in 0..=2 {
       var listed: List<Str> = ["/O=a/CN=x", "/O=c"]
@@ -218,7 +219,7 @@ test "just the lines with a tab and some text are refused" (ticket: Ticket, tabs
   input = listed.join("\n")
   move = shlex.join(["move", ticket.text(ticket.from), "--to", "O=b"])
   with_tool(() => {
-    for command in ["to-path", "duplicates", "tree", move] {
+    for command in ["to-path", "to-path --short", "duplicates", "tree", move] {
       expect run_command(command, input)
         == if messages.is_empty() {
           run_command(command, ticket.list())
@@ -919,5 +920,33 @@ test "only to-name reads a short path" with scenarios {
     }
 
     for answer in answers { expect answer.exit_code == 2 and answer.stdout == "" }
+  })
+}
+
+test "with --short, names that have a domain become short paths" with scenarios {
+  with_tool(() => {
+    expect untangle([
+      "to-path",
+      "--short",
+      pat,
+      "CN=Müller,OU=R/D,OU=Staff,DC=corp,DC=Example,DC=com",
+    ]) == prints(["example.com/Sales/Doe, Pat", `corp.Example.com/Staff/R\/D/Müller`])
+
+    listed = lines([
+      "commonName=Lee, ou=Field, dc=example, dc=com",
+      "/DC=com/DC=example/OU=Sales/CN=Kim",
+      "",
+      "DC=example,DC=com",
+      "CN=Lee,O=Acme",
+      "CN=Lee,DC=com",
+    ])
+
+    expect untangle(["to-path", "--short"], listed) == prints([
+      "example.com/Field/Lee",
+      "example.com/Sales/Kim",
+      "example.com/",
+      "/O=Acme/CN=Lee",
+      "/DC=com/CN=Lee",
+    ])
   })
 }

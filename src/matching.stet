@@ -78,6 +78,10 @@ proof fn same_parts_same_key(first: Component, second: Component) {
 // An attribute has no = or #, so the key can't be taken apart in two ways.
 fn part_key(part: Part) -> Text { attribute_key(part.attribute) + value_key(part.value) }
 
+pub fn is_same_attribute(first: Attribute, second: Attribute) -> Bool {
+  attribute_key(first) == attribute_key(second)
+}
+
 fn attribute_key(attribute: Attribute) -> Text {
   spelling = names.without_oid_prefix(attribute).lower_ascii()
   short_name(spelling) else spelling

@@ -1,5 +1,6 @@
 // The form that Active Directory's consoles show, such as `example.com/Sales/Doe, Pat`, and the
 // name that it stands for.
+import ./matching
 import ./names { Attribute, Component, Name, Part, Value }
 
 pub data ShortPath { domain: Domain, levels: List<Level> }
@@ -26,3 +27,41 @@ pub fn ShortPath.name(self) -> Name {
 }
 
 fn component_of(attribute: Attribute, value: Value) -> Component { [Part { attribute, value }] }
+
+// Returns none if the name has no domain.
+pub fn shorten(name: Name) -> ShortPath? {
+  var labels = List<Label>()
+  for component in name { labels.push(label_in(component) else break) }
+
+  inner = name[labels.size..]
+  ShortPath {
+    domain: try Domain.of(labels.reversed()),
+    levels: List<Level>.filled_by(inner.size, at => level_of(inner[at], at == inner.size - 1)),
+  }
+}
+
+fn label_in(component: Component) -> Label? {
+  some(:text(text)) = only_value(component, "DC") else return none
+  Label.of(text)
+}
+
+// The attribute stays wherever the value alone would be refused, or read as something else.
+fn level_of(component: Component, is_last: Bool) -> Level {
+  match only_value(component, implied_attribute(is_last)) {
+    some(value) if can_stand_alone(value) => :implied(value)
+    else => :explicit(component)
+  }
+}
+
+fn can_stand_alone(value: Value) -> Bool {
+  match value {
+    :text(text) => not text.is_empty() and not text.has('=')
+    :encoded(_) => true
+  }
+}
+
+// Returns the value, if the component is just one part with this attribute.
+fn only_value(component: Component, attribute: Attribute) -> Value? {
+  [part] = component else return none
+  if matching.is_same_attribute(part.attribute, attribute) { part.value } else { none }
+}

@@ -2,6 +2,7 @@
 // as they are.
 import codec
 import ./names { Component, Name, Notation, Part, Value }
+import ./short_paths { Level, ShortPath }
 import ./spelling
 import ./symbols { Symbol }
 
@@ -17,6 +18,26 @@ pub fn write_path(name: Name) -> Text {
   claim not result.has('\t')
 
   to_text([:bare('/')] + join_components(name, :path))
+}
+
+// A name without a domain gets its usual path.
+pub fn write_shortened(name: Name) -> Text {
+  if short_paths.shorten(name) is some(path) { write_short_path(path) } else { write_path(name) }
+}
+
+fn write_short_path(path: ShortPath) -> Text {
+  "{path.domain.join(".")}/{to_text(join_levels(path.levels))}"
+}
+
+fn join_levels(levels: [Level]) -> List<Symbol> {
+  if levels.is_empty() { [] } else { join(levels.map(level_symbols), '/') }
+}
+
+fn level_symbols(level: Level) -> List<Symbol> {
+  match level {
+    :implied(value) => value_symbols(value, :path)
+    :explicit(component) => component_symbols(component, :path)
+  }
 }
 
 pub fn write_path_component(component: Component) -> Text {

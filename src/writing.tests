@@ -47,3 +47,31 @@ test "every value of up to three awkward characters reads back" {
     }
   }
 }
+
+fn shortened(text: Str) -> Text { write_shortened(read_name(text)) }
+
+test "a level keeps its attribute unless the value alone reads back" {
+  (inner, short) = each([
+    ("OU=Sales", "OU=Sales"),
+    ("ou=Field,ou=Sales", "Sales/ou=Field"),
+    ("CN=Lee,CN=Users", "CN=Users/Lee"),
+    ("UID=pd,OU=Sales", "Sales/UID=pd"),
+    ("CN=Lee+UID=7,OU=a+OU=a", "OU=a+OU=a/CN=Lee+UID=7"),
+    ("CN=UID=pd,OU==", "OU==/CN=UID=pd"),
+    ("CN=,OU=", "OU=/CN="),
+    ("CN=x,DC=c,OU=d", "d/DC=c/x"),
+    (`CN=\ ,OU=\#1\+\0A,OU=#0c0161`, `#0c0161/\#1\+\0A/\20`),
+    ("2.5.4.3=LEE,OID.2.5.4.11=b,organizationalUnitName=A", "A/b/LEE"),
+  ])
+
+  expect shortened("{inner},DC=a,DC=b") == "a.b/{short}"
+}
+
+expect shortened("domainComponent=A,0.9.2342.19200300.100.1.25=b-1,dc=2") == "A.b-1.2/"
+
+test "the domain ends at the first component that isn't just a DC with a label" {
+  odd = each("DC=_msdcs", "DC=a.b", "DC=é", "DC=", "DC=#160161", "DC=a+DC=b", `DC=a\20`, "O=a")
+  expect shortened("CN=x,DC=c,{odd},DC=a,DC=b") == "a.b/{odd}/DC=c/x"
+  expect shortened("CN=x,DC=a,{odd},DC=b") == "/DC=b/{odd}/DC=a/CN=x"
+  expect shortened("CN=x,DC=a,DC=b,{odd}") == "/{odd}/DC=b/DC=a/CN=x"
+}
