@@ -950,3 +950,22 @@ test "with --short, names that have a domain become short paths" with scenarios 
     ])
   })
 }
+
+test "each name gives one short path, in order, which names it again" (ticket: Ticket)
+    with scenarios {
+  names = ticket.rows().map(row => {
+    if row.text.starts_with("/") { "/DC=b/dc=a{row.text}" } else { "{row.text},dc=a,DC=b" }
+  })
+
+  with_tool(() => {
+    short = untangle(["to-path", "--short"], names.join("\n \n"))
+    expect short.exit_code == 0 and short.stdout.lines().all(line => line.starts_with("a.b/"))
+    expect untangle(["to-path", "--short"] + names.map(name => name[..])) == short
+
+    again = untangle(["to-name"], short.stdout).stdout.lines().map(line => "{line}")
+    expect again.size == names.size
+    for at, name in names {
+      expect untangle(["same", name, again[at]]) == prints(["the same"])
+    }
+  })
+}

@@ -1,3 +1,4 @@
+import ./names { Attribute }
 import ./reading { read_name }
 
 fn rewritten(text: Str) -> Text { write_name(read_name(text)) }
@@ -74,4 +75,70 @@ test "the domain ends at the first component that isn't just a DC with a label" 
   expect shortened("CN=x,DC=c,{odd},DC=a,DC=b") == "a.b/{odd}/DC=c/x"
   expect shortened("CN=x,DC=a,{odd},DC=b") == "/DC=b/{odd}/DC=a/CN=x"
   expect shortened("CN=x,DC=a,DC=b,{odd}") == "/{odd}/DC=b/DC=a/CN=x"
+}
+
+// These are often nearly a label, or nearly a level that needs no attribute.
+const short_attributes: [Attribute] = ["DC", "dc", "OU", "2.5.4.11", "CN", "commonName", "UID"]
+
+const short_pieces: [Str] = [
+  "a",
+  "B-1",
+  "",
+  ".",
+  "=",
+  "/",
+  "+",
+  " ",
+  "#",
+  `\`,
+  `"`,
+  "é",
+  "\n",
+  "\t",
+]
+
+// The same attributes, in the spellings that a short path implies.
+const usual_attributes: [Attribute] = ["DC", "DC", "OU", "OU", "CN", "CN", "UID"]
+
+data Pick { attribute: u8, pieces: (u8, u8), other: Value? }
+
+fn Pick.part(self) -> Part {
+  (first, second) = (@pieces.0 % short_pieces.size, @pieces.1 % short_pieces.size)
+  Part {
+    attribute: short_attributes[@attribute % short_attributes.size],
+    value: @other else :text(short_pieces[first] + short_pieces[second]),
+  }
+}
+
+fn with_usual_attributes(name: Name) -> List<List<Part>> {
+  name.map(component => component.map(part => {
+    at = short_attributes.find(part.attribute) else panic("no other attribute was written")
+    Part { ..part, attribute: usual_attributes[at] }
+  }))
+}
+
+fn expect_short_round_trip(name: Name) {
+  written = write_shortened(name)
+  reading.check_one_cell(written)
+  for c in written.chars { expect not c.is_unsafe_to_print() }
+  expect with_usual_attributes(reading.read_any_path(written)) == with_usual_attributes(name)
+}
+
+test "a short path reads back, and is safe to print" (levels: List<(Pick, Pick?)>) {
+  inner = levels.map(((first, second)) => {
+    Component(if second is some(other) { [first.part(), other.part()] } else { [first.part()] })
+  })
+
+  expect_short_round_trip(read_name(each("DC=a", "DC=a,dc=B")) + inner)
+}
+
+test "every level of two awkward pieces reads back from a short path, wherever it is" {
+  name = read_name("CN=x,OU=y,DC=a,DC=b")
+  attribute = each(short_attributes)
+  for first in short_pieces {
+    for second in short_pieces {
+      level: Component = [Part { attribute, value: :text(first + second) }]
+      for at in 0..=name.size { expect_short_round_trip(name[..at] + [level] + name[at..]) }
+    }
+  }
 }

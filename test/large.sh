@@ -19,6 +19,13 @@ awk 'BEGIN {
 "$PROGRAM" to-name < paths > out
 cmp names out
 
+# Under a domain, 400,000 names become short paths and come back, half of them with no attributes.
+{ sed 's/+UID=[0-9]*//; s/^uid=[0-9]*+cn/CN/' names; cat names; } | sed 's/DC=com$/DC=example,&/' > domain
+"$PROGRAM" to-path --short < domain > short
+expect_equal "$(grep -c '^example\.com/[^=]*$' short)" 200000
+"$PROGRAM" to-name < short > out
+cmp domain out
+
 cat names paths | "$PROGRAM" duplicates > out
 expect_equal "$(tail -n 1 out)" '400,000 names for 200,000 entries.'
 
@@ -45,6 +52,11 @@ awk 'BEGIN {
   print inner "O=a"
   print inner "O=b"
 }' > deep
+
+sed 's/$/,DC=example,DC=com/' deep > domain
+"$PROGRAM" to-path --short < domain > short
+"$PROGRAM" to-name < short > out
+cmp domain out
 
 "$PROGRAM" tree deep > out
 expect_equal "$(grep -c '' out)" 4000
