@@ -4,6 +4,7 @@
 import codec
 import ./levels
 import ./names { Component, Name, Notation, Part, Value }
+import ./short_paths { Domain, Level, ShortPath }
 import ./spelling { bytes_of, is_bare, pieces }
 import ./symbols { Symbol }
 
@@ -70,6 +71,34 @@ spec fn means_text(written: [Symbol], text: [u8], notation: Notation) -> Bool {
       :distinguished => symbol is not :bare(0 | '"' | '\\' | '+' | ',' | ';' | '<' | '>')
       :path => symbol is not :bare(0 | '"' | '\\' | '+' | '/')
     }
+  }
+}
+
+// A domain has no escapes or quotes, so it's split off before they're decoded.
+pub spec fn means_short(text: [u8], path: ShortPath) -> Bool {
+  (start, some(rest)) = text.trim_start_chars(" ").cut('/') else return false
+  means_domain(start, path.domain)
+    and symbols.decoded(rest) is some(written)
+    and means_levels(written, path.levels)
+}
+
+pub spec fn means_domain(text: [u8], domain: Domain) -> Bool {
+  labels = text.parts('.')
+  labels.size == domain.size and every i in 0..labels.size { labels[i] == domain[i].bytes }
+}
+
+pub spec fn means_levels(written: [Symbol], levels: [Level]) -> Bool {
+  if unpadded(written).size == 0 { return levels.size == 0 }
+  each = pieces(written, '/')
+  each.size == levels.size and every i in 0..each.size { means_level(each[i], levels[i]) }
+}
+
+pub spec fn means_level(written: [Symbol], level: Level) -> Bool {
+  match level {
+    :explicit(component) => written.has(:bare('=')) and means_component(written, component, :path)
+    :implied(value) => not written.has(:bare('='))
+      and unpadded(written).size > 0
+      and means_value(unpadded(written), value, :path)
   }
 }
 

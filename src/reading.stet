@@ -117,33 +117,71 @@ pub fn read_path(text: [u8]) -> Name {
 
 // Reads a path or a short path. No domain starts with a slash, so they can't be confused.
 pub fn read_any_path(text: [u8]) -> Name {
+  claim every name: Name {
+    if levels.is_path(text) and grammar.means(text, name) { succeeds and result == name }
+  }
+
+  claim every path: ShortPath {
+    if grammar.means_short(text, path) { succeeds and result == path.name() }
+  }
+
+  claim if succeeds {
+    (levels.is_path(text) and grammar.means(text, result))
+      or any path: ShortPath { grammar.means_short(text, path) and result == path.name() }
+  }
+
   if read_short_path(text) is some(path) { path.name() } else { read_path(text) }
 }
 
 // Returns none if the text doesn't start with a domain.
 fn read_short_path(text: [u8]) -> ShortPath? {
+  claim every path: ShortPath {
+    if grammar.means_short(text, path) { succeeds and result == path }
+  }
+
+  claim if succeeds and result is some(path) { grammar.means_short(text, path) }
+  claim if levels.is_path(text) { succeeds and result is none }
+
   (start, after_slash) = text.trim_start_chars(" ").cut('/')
   domain = try read_domain(start)
   rest = after_slash else fail Error { mistake: :no_slash }
   written = read_symbols(rest)
-  levels = read_levels(written) catch mistake {
+  inner = read_levels(written) catch mistake {
     fail Error { mistake, place: symbols.visible(first_bad_level(rest)) }
   }
 
-  ShortPath { domain, levels }
+  ShortPath { domain, levels: inner }
 }
 
 fn read_domain(text: [u8]) -> Domain? {
+  claim every domain: Domain {
+    if grammar.means_domain(text, domain) { result == domain }
+  }
+
+  claim if result is some(domain) { grammar.means_domain(text, domain) }
+
   var labels = List<Label>()
-  for label in text.split_where(byte => byte == '.') { labels.push(try Label.of(try label.utf8())) }
+  for label in text.split('.') { labels.push(try Label.of(try label.utf8())) }
   Domain.of(labels)
 }
 
 fn read_levels(written: [Symbol]) -> List<Level> {
+  claim every inner: List<Level> {
+    if grammar.means_levels(written, inner) { succeeds and result == inner }
+  }
+
+  claim if succeeds { grammar.means_levels(written, result) }
+
   if trim(written).is_empty() { [] } else { split(written, '/').map(level => read_level(level)) }
 }
 
 fn read_level(written: [Symbol]) -> Level {
+  claim every level: Level {
+    if grammar.means_level(written, level) { succeeds and result == level }
+  }
+
+  claim if succeeds { grammar.means_level(written, result) }
+
   if written.has(:bare('=')) { return :explicit(read_component(written, :path)) }
 
   // These are the mistakes that a path would have.

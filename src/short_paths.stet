@@ -19,6 +19,19 @@ fn implied_attribute(is_last: Bool) -> Attribute {
 }
 
 pub fn ShortPath.name(self) -> Name {
+  claim result.size == @domain.size + @levels.size
+  claim every i in 0..@domain.size {
+    result[@domain.size - 1 - i] == [Part { attribute: "DC", value: :text(@domain[i]) }]
+  }
+
+  claim every i in 0..@levels.size {
+    result[@domain.size + i] == match @levels[i] {
+      :explicit(component) => component
+      :implied(value) if i < @levels.size - 1 => [Part { attribute: "OU", value }]
+      :implied(value) => [Part { attribute: "CN", value }]
+    }
+  }
+
   outer = @domain.reversed().map(label => component_of("DC", :text(label)))
   outer + List<Component>.filled_by(@levels.size, at => match @levels[at] {
     :implied(value) => component_of(implied_attribute(at == @levels.size - 1), value)
