@@ -130,10 +130,18 @@ proof fn usual_components(written: [Symbol], components: [Component], notation: 
 
   levels = pieces(written, notation.separator)
   prove every i in 0..levels.size { means_component(levels[i], components[i], notation) } by {
-    parts = pieces(levels[i], '+')
-    prove every j in 0..parts.size { means_part(parts[j], components[i][j], notation) } by {
-      usual_part(parts[j], components[i][j], notation)
-    }
+    usual_component(levels[i], components[i], notation)
+  }
+}
+
+pub proof fn usual_component(written: [Symbol], component: Component, notation: Notation) {
+  require spelling.spells_component(written, component, notation)
+
+  claim means_component(written, component, notation)
+
+  parts = pieces(written, '+')
+  prove every i in 0..parts.size { means_part(parts[i], component[i], notation) } by {
+    usual_part(parts[i], component[i], notation)
   }
 }
 

@@ -195,6 +195,8 @@ fn convert(text: [u8], to: Form) -> Text {
 
 fn convert_each(arguments: [Text], to: Form) -> Answer {
   claim if succeeds { is_all_read() }
+  claim if to is not :name { reading.read_any_path never called }
+  claim if to is not :short_path { writing.write_shortened never called }
 
   var output = ""
   for argument in arguments {
@@ -297,6 +299,12 @@ fn run(command: Command) -> Answer {
   claim if succeeds { is_all_read() }
   claim if succeeds {
     every Preview.collisions returned found { found.size == 0 or result.exit_code != 0 }
+  }
+
+  // Short paths play no part in any other answer.
+  claim if command is not :to_name(_) { reading.read_any_path never called }
+  claim if not (command is :to_path(_, style) and style.short) {
+    writing.write_shortened never called
   }
 
   match command {

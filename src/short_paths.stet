@@ -43,6 +43,13 @@ fn component_of(attribute: Attribute, value: Value) -> Component { [Part { attri
 
 // Returns none if the name has no domain.
 pub fn shorten(name: Name) -> ShortPath? {
+  claim (result is not none)
+    == (name.size >= 2 and label_in(name[0]) is not none and label_in(name[1]) is not none)
+  claim if result is some(path) { is_respelling(path.name(), name) }
+  claim if result is some(path) {
+    every level in path.levels { is_writable(level) }
+  }
+
   var labels = List<Label>()
   for component in name { labels.push(label_in(component) else break) }
 
@@ -71,6 +78,25 @@ fn can_stand_alone(value: Value) -> Bool {
     :text(text) => not text.is_empty() and not text.has('=')
     :encoded(_) => true
   }
+}
+
+// The level isn't empty, and a value can't be taken for a component.
+pub spec fn is_writable(level: Level) -> Bool {
+  if level is :implied(:text(text)) { text.size > 0 and not text.bytes.has('=') }
+}
+
+// The names have the same levels, parts and values, and differ at most in how attributes are
+// spelled.
+pub spec fn is_respelling(first: Name, second: Name) -> Bool {
+  first.size == second.size and every i in 0..first.size { has_same_parts(first[i], second[i]) }
+}
+
+spec fn has_same_parts(first: Component, second: Component) -> Bool {
+  first == second
+    or (first.size == 1
+      and second.size == 1
+      and first[0].value == second[0].value
+      and matching.is_same_attribute(second[0].attribute, first[0].attribute))
 }
 
 // Returns the value, if the component is just one part with this attribute.

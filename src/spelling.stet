@@ -4,6 +4,7 @@
 import codec
 import ./names { Component, Name, Notation, Part, Value }
 import ./reading
+import ./short_paths
 import ./symbols { Symbol }
 import ./writing
 
@@ -18,6 +19,13 @@ pub fn reads_back(name: Name) -> Bool {
     and reading.read_name(text) == name
     and reading.read_name(path) == name
     and reading.read_path(path) == name
+}
+
+// So does a short path, though an attribute that it leaves out may come back in another spelling.
+pub fn read_back_shortened(name: Name) -> Name {
+  claim succeeds and short_paths.is_respelling(result, name)
+
+  reading.read_any_path(writing.write_shortened(name))
 }
 
 pub spec fn pieces(written: [Symbol], separator: u8) -> [[Symbol]] {

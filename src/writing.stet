@@ -1,8 +1,9 @@
 // Writes a name as RFC 4514 gives it, or as a path. Attributes, values and the order of parts stay
 // as they are.
 import codec
+import ./grammar
 import ./names { Component, Name, Notation, Part, Value }
-import ./short_paths { Level, ShortPath }
+import ./short_paths { Domain, Level, ShortPath }
 import ./spelling
 import ./symbols { Symbol }
 
@@ -22,21 +23,71 @@ pub fn write_path(name: Name) -> Text {
 
 // A name without a domain gets its usual path.
 pub fn write_shortened(name: Name) -> Text {
+  claim if short_paths.shorten(name) is some(path) {
+    grammar.means_short(result, path)
+  } else {
+    result == write_path(name)
+  }
+
+  claim not result.has('\t')
+
   if short_paths.shorten(name) is some(path) { write_short_path(path) } else { write_path(name) }
 }
 
 fn write_short_path(path: ShortPath) -> Text {
-  "{path.domain.join(".")}/{to_text(join_levels(path.levels))}"
+  proved require every level in path.levels { short_paths.is_writable(level) }
+  claim grammar.means_short(result, path)
+  claim not result.has('\t')
+
+  (domain, levels) = (write_domain(path.domain), to_text(join_levels(path.levels)))
+  proof cut_join(domain, '/', levels)
+  "{domain}/{levels}"
+}
+
+fn write_domain(domain: Domain) -> Text {
+  claim grammar.means_domain(result, domain)
+  claim every byte in result.bytes { byte is not '/' | ' ' | '\t' }
+
+  proof labels_split_again(domain.map(label => label.bytes))
+  domain.join(".")
+}
+
+proof fn labels_split_again(labels: [[u8]]) {
+  require labels.size > 0
+  require every label in labels {
+    every byte in label { byte is not '.' | '/' | ' ' | '\t' }
+  }
+
+  decreases labels.size
+
+  claim labels.join(".").parts('.') == labels
+  claim every byte in labels.join(".") { byte is not '/' | ' ' | '\t' }
+
+  last = labels.size - 1
+  parts_join(labels[..last].join("."), '.', labels[last])
+  if last > 0 { labels_split_again(labels[..last]) }
 }
 
 fn join_levels(levels: [Level]) -> List<Symbol> {
-  if levels.is_empty() { [] } else { join(levels.map(level_symbols), '/') }
+  proved require every level in levels { short_paths.is_writable(level) }
+  claim grammar.means_levels(result, levels), not result.has(:bare('\t'))
+  claim every symbol in result { symbols.is_writable(symbol) }
+
+  if levels.is_empty() { [] } else { join(levels.map(level => level_symbols(level)), '/') }
 }
 
 fn level_symbols(level: Level) -> List<Symbol> {
+  proved require short_paths.is_writable(level)
+  claim grammar.means_level(result, level), spelling.is_piece(result)
+  claim not result.has(:bare('/')), not result.has(:bare('\t'))
+
   match level {
     :implied(value) => value_symbols(value, :path)
-    :explicit(component) => component_symbols(component, :path)
+    :explicit(component) => {
+      written = component_symbols(component, :path)
+      proof grammar.usual_component(written, component, :path)
+      written
+    }
   }
 }
 
@@ -127,6 +178,8 @@ fn to_text(written: [Symbol]) -> Text {
   claim if every symbol in written { symbols.is_writable(symbol) } {
     symbols.decoded(result) == some(written)
   }
+
+  claim if not written.has(:bare('\t')) { not result.has('\t') }
 
   symbols.write(written).into_text() else panic("a character is escaped whole or not at all")
 }
