@@ -40,7 +40,6 @@ fn write_short_path(path: ShortPath) -> Text {
   claim not result.has('\t')
 
   (domain, levels) = (write_domain(path.domain), to_text(join_levels(path.levels)))
-  proof cut_join(domain, '/', levels)
   "{domain}/{levels}"
 }
 
@@ -64,7 +63,6 @@ proof fn labels_split_again(labels: [[u8]]) {
   claim every byte in labels.join(".") { byte is not '/' | ' ' | '\t' }
 
   last = labels.size - 1
-  parts_join(labels[..last].join("."), '.', labels[last])
   if last > 0 { labels_split_again(labels[..last]) }
 }
 
