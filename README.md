@@ -34,6 +34,29 @@ expected, a path will do too.
 
 With no operand, `to-path` and `to-name` convert each line of standard input.
 
+## Short paths
+
+`to-name` also reads the short paths that Active Directory's consoles show, and `to-path --short`
+writes them. No other command takes one.
+
+    $ untangle to-name 'example.com/Sales/Doe, Pat'
+    CN=Doe\, Pat,OU=Sales,DC=example,DC=com
+
+    $ untangle to-path --short 'CN=Lee,OU=R/D,DC=example,DC=com'
+    example.com/R\/D/Lee
+
+Each label of the domain is a `DC`, and `example.com/` is the domain itself. The last level is a `CN`
+and the others are `OU`s, unless a level gives its own attribute. Values are written as in a path, but
+an `=` in one needs a backslash or quotes if the level has no attribute.
+
+`--short` keeps an attribute wherever the value alone wouldn't read back as the same entry. A name
+without a domain of two or more labels gets the usual path.
+
+    $ untangle to-path --short 'OU=Sales,DC=example,DC=com' 'CN=Lee,CN=Users,DC=example,DC=com' 'CN=Lee,DC=com'
+    example.com/OU=Sales
+    example.com/CN=Users/Lee
+    /DC=com/CN=Lee
+
 ## A list of names
 
 These commands read a UTF-8 file with one name on each line, or standard input if there's no file.
@@ -136,6 +159,9 @@ The exit code is 0 for success or yes, 1 for no or a collision, 2 for input that
 - **Two names with only a space between them are read as one,** since a value may have a bare `=`, as
   in `CN=a=b`. Whatever follows a space is taken as more of the name, so a remark or a second name
   there can hide a collision.
+- **A console's short path doesn't say what each level is.** `example.com/Users/Lee` is read as under
+  `OU=Users`, and `example.com/Sales` as `CN=Sales`. If that's wrong, add the attribute, as in
+  `example.com/CN=Users/Lee` or `example.com/OU=Sales`.
 - **An export has to be UTF-8,** though values other than names may be binary. Convert a UTF-16 one,
   as `ldifde -u` writes, first.
 - **A name inside a longer value isn't found,** as in `gPLink`, or in a `uniqueMember` that ends in
@@ -156,6 +182,11 @@ Proved, for every input:
 - **Writing.** A name or a path that the program writes reads back as exactly the same levels, parts
   and values, whatever commas, plus signs, slashes, spaces or tabs those values hold. It never has a
   bare tab.
+- **Short paths.** Apart from text with a bare tab or line break, `to-name` accepts exactly the paths
+  and short paths that the grammar gives. A short path's labels become `DC`s, and its levels without an
+  attribute become `OU`s, or a `CN` for the last. What `--short` writes reads back as exactly the same
+  levels, parts and values, with the same attributes in some spelling, and never has a bare tab. No other
+  command runs that reader or that writer.
 - **Matching.** Two names mean the same entry exactly when, at each level, every part of either one
   matches a part of the other. So the order of the parts that a plus sign joins never matters. Two
   parts match exactly when they have the same attribute, by any of its listed names, and their values
@@ -189,6 +220,9 @@ Only tested:
 
 - That the grammar, and what's written, are what RFC 4514 calls for. The grammar takes as given which
   words and numbers can be an attribute, and that's compared with the RFC's rule on short texts.
+- Which characters can be in a domain's label, and that `--short` takes the whole domain and leaves out
+  every attribute that it can. That the other commands refuse a short path.
+- That each operand or nonblank line that's converted gives one line of output, in order.
 - Folding any value that isn't all printable ASCII, and finding the text in a `#hex` value. The
   proofs about matching and collisions hold whatever those two give.
 - That the listed names and numbers of each attribute are the right ones.
@@ -210,6 +244,7 @@ Only tested:
 Nothing has been compared with a real directory server.
 
 The whole list is kept in memory. A million names of about 60 bytes take up to 10 seconds and 900 MB.
+Converting them to or from short paths takes about 2 seconds.
 Of an export, only the names and the references that matter to the move are kept. With 200,000 entries
 of ten attributes each, a tree takes about a second, and a move that affects 200,000 references takes
 4 seconds and 500 MB. If all two million values are affected, it takes 15 seconds and 2.3 GB.
