@@ -171,7 +171,9 @@ The exit code is 0 for success or yes, 1 for no or a collision, 2 for input that
 
 ## What's proved, and what's tested
 
-Proved, for every input:
+The rules below are proved for every input, but each for its own step of the work. It's only tested
+that a command passes the right things from one step to the next, and that its report says what was
+found, including the words "No collisions".
 
 - **Reading.** Text with a bare tab or line break in it is never read as a name. Any other is accepted
   exactly when the grammar in src/grammar.stet says that it's a name, and it's read as that name, with
@@ -183,62 +185,60 @@ Proved, for every input:
   and values, whatever commas, plus signs, slashes, spaces or tabs those values hold. It never has a
   bare tab.
 - **Short paths.** Apart from text with a bare tab or line break, `to-name` accepts exactly the paths
-  and short paths that the grammar gives. A short path's labels become `DC`s, and its levels without an
-  attribute become `OU`s, or a `CN` for the last. What `--short` writes reads back as exactly the same
-  levels, parts and values, with the same attributes in some spelling, and never has a bare tab. No other
-  command runs that reader or that writer.
+  and short paths that the grammar gives. A domain's labels become `DC`s. A level without an attribute
+  becomes an `OU`, or a `CN` if it's the last. What `--short` writes reads back like any other path,
+  except that an attribute may be respelled, as `commonName` becomes `CN`. Only `to-name` reads a short
+  path, and only `to-path --short` writes one.
 - **Matching.** Two names mean the same entry exactly when, at each level, every part of either one
   matches a part of the other. So the order of the parts that a plus sign joins never matters. Two
-  parts match exactly when they have the same attribute, by any of its listed names, and their values
-  are the same folded text or the same binary bytes. Folding printable ASCII loses only its case and
-  its repeated or outer spaces.
+  parts match exactly when they have the same attribute, by any of its listed names, and matching
+  values. Values in printable ASCII match when they differ only in case, or in repeated or outer
+  spaces, and binary values when they have the same bytes. Which other values match is only tested.
 - **Containers.** One entry lies under another exactly when it has more levels, and its outer ones
   match the other's one whole component at a time.
 - **Renaming.** Of the names that it's given, a move renames exactly the container and those under
   it. Each gets the container's new name, and keeps its own inner components untouched. A move never
   merges two entries of the branch. It's refused for going inside itself exactly when it would,
   whether by `--into` or `--to`.
-- **Collisions.** If a move would give one name to two entries that the list has or implies, a
-  collision is found at that name, and the exit code isn't 0. Each collision that's found is two such
-  entries, and none is found twice.
-- **Lists.** Every name that's read from a list is taken into account. Each entry is held once, with
-  its containers and just its own lines. Once any text has been refused as a name, no answer is
-  printed, and the exit code is 2.
-- **Exports.** A value is read as the same bytes whether it's text or base64. Once a line's attribute
-  is recognized as `dn`, neither it nor any other field of its record is skipped. Once any line has
-  been refused, no answer is printed, and the exit code is 2.
-- **References.** A move looks at each of those other fields once. It finds one to be affected exactly
-  when its value is a distinguished name at or under the container, and its attribute isn't
-  `distinguishedName` or `entryDN`. The new name has the container's new name, and the reference's own
-  inner components untouched. A value is refused exactly when it's a nonempty `member`,
-  `uniqueMember`, `memberOf` or `manager` that isn't a distinguished name.
+- **Collisions.** If a move would give one name to two entries, whether they're listed or are
+  containers of listed ones, a collision is found at that name, and the exit code isn't 0. Each
+  collision that's found is two such entries, and none is found twice.
+- **Lists.** Once `tree`, `duplicates` or `move` has read a name, it takes that name into account. It
+  holds each entry once, with its containers and just its own lines.
+- **Exports.** A value is read as the same bytes whether it's text or base64, though only base64 can
+  keep a space at its start. Once a line is recognized as a `dn`, the LDIF reader passes on that line
+  and every other field of its record. That each `dn` then gets into the answer is only tested.
+- **References.** A move looks once at each field of an entry, other than its `dn`. The field is
+  affected exactly when its value is a distinguished name at or under the container, and its attribute
+  isn't `distinguishedName` or `entryDN`. It's then renamed as an entry would be. A field is refused as
+  a bad reference exactly when it's a nonempty `member`, `uniqueMember`, `memberOf` or `manager` that
+  isn't a distinguished name.
+- **Refusals.** Once a name, or a line of an export, has been refused, no answer is printed, and the
+  exit code is 2.
 
 The proofs don't rule out a crash, such as from running out of memory. That the written text is valid
 UTF-8 is checked on every call, and the program stops if it isn't.
 
-Only tested:
+These are only tested too:
 
-- That the grammar, and what's written, are what RFC 4514 calls for. The grammar takes as given which
-  words and numbers can be an attribute, and that's compared with the RFC's rule on short texts.
+- That the grammar, and what's written, are what RFC 4514 calls for, including which words and numbers
+  can be an attribute.
 - Which characters can be in a domain's label, and that `--short` takes the whole domain and leaves out
   every attribute that it can. That the other commands refuse a short path.
 - That each operand or nonblank line that's converted gives one line of output, in order.
-- Folding any value that isn't all printable ASCII, and finding the text in a `#hex` value. The
-  proofs about matching and collisions hold whatever those two give.
-- That the listed names and numbers of each attribute are the right ones.
-- Which characters are line breaks, and that the program escapes each one that it writes. Without
-  that, it would refuse its own output.
-- Splitting the input into lines and skipping blank ones, and that each command passes the right
-  arguments and results from one proved step to the next.
+- Finding the text in a `#hex` value, and that the listed names and numbers of each attribute are the
+  right ones.
+- Which characters are line breaks, and that the program escapes each one that it writes. A value with
+  a line break reads back only if it does.
+- Splitting the input into lines, and skipping blank ones.
 - Joining an export's folded lines and numbering them, recognizing its attributes, and which lines and
-  records are refused or skipped. So it's only tested that an export gives the same tree, duplicates
-  and collisions as a list of its names, on exports that are folded and encoded at random.
-- The holder and the text shown for each reference, and the warnings about references to a new name.
-  These are compared with a plain model on the same exports.
+  records are refused or skipped. Exports that are folded and encoded at random are checked to give the
+  same tree, duplicates and collisions as a list of their names.
+- The entry and the text shown for each reference, and the "already refers to" warnings.
 - That every name on the command line is read, and that a second destination is refused.
-- The text of the reports, including the words "No collisions", the order of the tree and the groups
-  of duplicates. The answers of `same` and `under`, the whole reports of `duplicates` and `move`,
-  and the entries of the tree are compared with plain models on generated lists.
+- The order of the tree, and the groups of duplicates. The answers of `same` and `under`, the whole
+  reports of `duplicates` and `move`, and the entries of the tree are compared with those of a simpler
+  program, on generated lists.
 - The error messages, and the other exit codes.
 
 Nothing has been compared with a real directory server.
