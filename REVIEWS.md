@@ -74,3 +74,65 @@ These are known, and behave as README.md or NOTES.md says:
 - `employeeNumber=7` doesn't collide with `2.16.840.1.113730.3.1.3=7`, though their containers do.
 - A `search` with no `result`, and a partial `member;range=0-1499`, are accepted. A name in `gPLink`, or
   in a `uniqueMember` that ends in `#'0101'B`, isn't listed.
+
+## 2027-01-07, a second review, at 987163a
+
+One more bug, which needs unlucky timing. The code hasn't changed since the review above, so its two
+bugs still stand. Inputs and MOVE are written as they are there.
+
+### What was tried
+
+- About 20,000 random names as Java writes them, and 250 certificate subjects in five of OpenSSL's
+  forms. They matched the originals, except where the writer had left a `#` or a `"` unescaped.
+- 95,222 characters against a separate model of RFC 4518, for false matches as well as missed ones. It
+  differed only on the fillers in NOTES.md, five ideographs that Unicode has since corrected, and a
+  Greek iota subscript next to an accent.
+- Links, folders, named pipes, a terminal, input that comes a byte at a time, a read error, signals, and
+  the program piped into itself. Files that were cut short, renamed over, deleted, added to and
+  overwritten while being read.
+- Names as they might be pasted from a ticket or from another tool.
+- A million Cyrillic or Korean names, and a million bad lines, duplicates or warnings. None took over
+  7 seconds.
+
+### Bugs
+
+1. **If the list is overwritten while it's being read, a colliding move can be called clear.** Here
+   both versions of the list have the same names, with Lee in both Sales and Field:
+
+       seq -f 'CN=u%07g,OU=Other,DC=com' 600000 > others
+       { echo CN=Lee,OU=Sales,DC=com; cat others; echo CN=Lee,OU=Field,DC=com; } > old
+       { echo CN=Lee,OU=Field,DC=com; cat others; echo CN=Lee,OU=Sales,DC=com; } > new
+       cp old list; MOVE list & sleep 0.1; cp new list; wait
+
+   MOVE reports Lee's collision on `old` and on `new`. So it should report it here too, or refuse the
+   file with exit code 2. Rule 5 in NOTES.md says that such a move is never called clear.
+
+   In 10 of 20 runs it printed "No collisions." and exited with 0. The other 10 were refused with
+   `"list": it's busy`. A user could meet this when a scheduled job refreshes a large list in place. A
+   list that's replaced by a rename gets the right answer.
+
+### For the owner to decide
+
+Each of these was seen, and follows the rules as they're written, but could hurt a user. None gives a
+warning.
+
+- **A path without its first slash is read as one component, and so is a name with a slash before it.**
+  With Lee in both Sales and Field, `move OU=Sales,DC=com --to DC=com/OU=Field` gives
+  `CN=Lee,DC=com/OU=Field`, "No collisions." and exit code 0. `--to /OU=Field,DC=com` is called clear
+  too. A line like either in a list hides a collision, and `under DC=com/OU=Sales/CN=Lee /DC=com` says
+  "not under".
+- **What comes along with a pasted name becomes part of it.** A sentence's full stop, as in
+  `CN=Lee,OU=Field,DC=com.`, makes MOVE say "No collisions." OpenSSL's `subject=CN=Lee,OU=Field,DC=com`
+  is read as having the attribute `subject`, so only its container collides.
+- **An indented part of an export is taken as more of the line above.**
+
+      printf 'dn: CN=Lee,OU=Sales,DC=com\ncn: Lee\n  \n  dn: CN=Lee,OU=Field,DC=com\n' | MOVE --ldif
+
+  prints "No collisions." Likewise, `search: 2` and `result: 4 Size limit exceeded` are taken as the last
+  entry's fields if the empty line before them is missing or has a space, and the export isn't refused.
+- **Turkish case isn't ignored.** `CN=Yılmaz` and `CN=YILMAZ` are "not the same", nor are `CN=İpek` and
+  `CN=ipek`. That's what RFC 4518 asks, but README.md says only that case is ignored.
+- **More references go unlisted.** MOVE says "No references are affected." for Latin-1 text, as in
+  `owner: CN=M\xfcller,OU=Sales,DC=com`, for Active Directory's extended form, as in
+  `managedBy: <GUID=ab>;CN=Lee,OU=Sales,DC=com`, and for a dynamic group's
+  `memberURL: ldap:///OU=Sales,DC=com??sub`.
