@@ -1,9 +1,7 @@
 # Notes
 
 ## Open questions
-- Should `to-path --short` drop every attribute, as the consoles do? They show `OU=Sales` as
-  `example.com/Sales`, and `CN=Lee,CN=Users` as `example.com/Users/Lee`, but `to-name` reads those as
-  other entries. So rule 1 wins, and it writes `example.com/OU=Sales` and `example.com/CN=Users/Lee`.
+None.
 
 ## Rules that must always hold
 1. A name or a path that the program writes reads back as exactly the same values, including a value
