@@ -604,6 +604,53 @@ test "an export of a search that was cut short is refused" with scenarios {
   })
 }
 
+const more_pages = "the last page's cookie says that more remain, so the export is incomplete"
+
+test "an export that stops after one page is refused" with scenarios {
+  export = "dn: CN=Lee,OU=Sales,DC=com\n\n"
+    + "search: 2\nresult: 0 Success\npagedresults: cookie=AQAAAAAAAAA=\n"
+  with_tool(() => {
+    expect run_command("move OU=Sales,DC=com --to OU=Field,DC=com --ldif", export)
+      == refuses_line(5, more_pages)
+  })
+}
+
+test "the last page decides, even after a search that finished" with scenarios {
+  export = lines([
+    "dn: CN=Lee,DC=com\n",
+    "search: 2\nresult: 0 Success\npagedresults: cookie=\n",
+    "dn: CN=Kim,DC=com\n",
+    "search: 2\nresult: 0 Success\nPagedResults: estimate=9 coo\n kie=AgAAAAAAAAA=\n",
+    "dn: CN=Pat,DC=com",
+  ])
+
+  with_tool(() => {
+    expect run_command("tree --ldif", export) == refuses_line(11, more_pages)
+  })
+}
+
+test "a cookie doesn't count in an earlier page, an entry or a comment" with scenarios {
+  export = lines([
+    "dn: CN=Lee,DC=com\ninfo:: YQ1i\n",
+    "search: 2\nresult: 0 Success\npagedresults: estimate=2 cookie=AQAAAAAAAAA=\n# extended LDIF\n",
+    "search: 3\nresult: 0 Success\npagedresults: estimate=2 cookie=\n",
+    "dn: CN=Kim,DC=com\npagedresults: cookie=AQ==\n",
+    "# pagedresults: cookie=AQ==",
+  ])
+
+  with_tool(() => {
+    write_file("export.ldif", export.replace("\n", "\r\n"))
+    expect run_command("tree --ldif export.ldif") == prints(["DC=com", "├── CN=Kim", "└── CN=Lee"])
+  })
+}
+
+test "an unfinished page is reported along with the other bad lines" with scenarios {
+  with_tool(() => {
+    expect run_command("tree --ldif", "search: 2\npagedresults: cookie=AQ==\n\ndn:")
+      == refuses(["line 4: the name is empty", "line 2: {more_pages}", "2 lines couldn't be read"])
+  })
+}
+
 test "two records with no empty line between them are refused" with scenarios {
   export = "dn: CN=Lee,OU=Sa\n les,DC=com\ncn: Lee\ndn: CN=Lee,OU=Field,DC=com\n"
   with_tool(() => {
