@@ -1,5 +1,6 @@
 // Writes a ticket's names as an export, folded and encoded at random, with references among them.
 // It works out what a move says of those, and never uses the program's LDIF reader or references.
+// It also writes exports of paged searches, and says which are incomplete.
 import codec
 import ./ticket_model { Step, Style, Ticket }
 
@@ -116,4 +117,55 @@ pub fn Export.reference_lines(self) -> (List<Text>, List<Text>) {
   }
 
   ([heading] + updates, warnings)
+}
+
+table Page | text: Str                | has_more: Bool {
+  last     | "cookie="                | false
+  counted  | "estimate=7 cookie="     | false
+  silent   | "estimate=7"             | false
+  early    | "cookie=AQAAAAAAAAA="    | true
+  long     | "estimate=0 cookie=AQ==" | true
+  echo     | "cookie=Acookie="        | true
+  capitals | "COOKIE=A"               | true
+  spaced   | "cookie= "               | true
+}
+
+// Each of these has `pagedresults` lines, but they only mean something in a search's record.
+type Block = search | failed_search | entry | referral | comment
+type Pages = List<Page> where it.size <= 3
+type Blocks = List<(Block, Pages)> where it.size <= 8
+
+pub type Searches { blocks: Blocks, forms: Forms }
+
+// Also returns the lines that say that the export is incomplete: the failed results, and then the
+// last page, if more remain.
+pub fn Searches.write(self) -> (Written, List<Int>) {
+  var written = Written {}, incomplete = List<Int>(), pages_seen = List<(Int, Page)>()
+  for index, (block, pages) in @blocks {
+    match block {
+      :search | :failed_search => {
+        _ = written.add_field("search", "{index}", @forms)
+        outcome = if block is :search { "0 Success" } else { "4 Size limit exceeded" }
+        (number, _) = written.add_field("result", outcome, @forms)
+        if block is :failed_search { incomplete.push(number) }
+      }
+      :entry => {
+        _ = written.add_field("dn", "O={index}", @forms)
+        written.list.add("O={index}\n")
+      }
+      :referral => _ = written.add_field("ref", "ldap://b/O=b", @forms)
+      :comment => {}
+    }
+
+    for page in pages {
+      attribute = if block is :comment { "# pagedresults" } else { "pagedResults" }
+      (number, _) = written.add_field(attribute, page.text, @forms)
+      if block is :search | :failed_search { pages_seen.push((number, page)) }
+    }
+
+    written.add_line("", @forms[0])
+  }
+
+  if pages_seen.last() is some((number, page)) and page.has_more { incomplete.push(number) }
+  (written, incomplete)
 }

@@ -3,7 +3,7 @@ import codec
 import shlex
 import unicode
 import server/scenarios { CommandResult, run_command, start_command, write_file }
-import ./export_model { Export }
+import ./export_model { Export, Searches }
 import ./ticket_model { Outcome, Ticket }
 
 const pat = `CN=Doe\, Pat,OU=Sales,DC=example,DC=com`
@@ -648,6 +648,22 @@ test "an unfinished page is reported along with the other bad lines" with scenar
   with_tool(() => {
     expect run_command("tree --ldif", "search: 2\npagedresults: cookie=AQ==\n\ndn:")
       == refuses(["line 4: the name is empty", "line 2: {more_pages}", "2 lines couldn't be read"])
+  })
+}
+
+test "an export is answered just when its searches finished" (searches: Searches) with scenarios {
+  (written, incomplete) = searches.write()
+  with_tool(() => {
+    expect run_command("tree --ldif", written.export).stdout
+      == if incomplete.is_empty() { written.list } else { "" }
+
+    for command in list_commands {
+      answer = run_command("{command} --ldif", written.export)
+      messages = answer.stderr.lines().filter(line => line.ends_with("the export is incomplete"))
+      expect messages.map(line => "{line.split(':').list()[1]}")
+        == incomplete.map(number => " line {number}")
+      if not incomplete.is_empty() { expect answer.exit_code == 2 and answer.stdout == "" }
+    }
   })
 }
 
