@@ -19,7 +19,8 @@ None.
    or encoded. So a reference never shows that an entry exists.
 10. A move lists every reference into the branch and no other, and changes only the container's share
     of it.
-11. An export with anything refused in it gets no answer.
+11. An export with anything refused in it gets no answer. Nor does one whose last page's cookie says
+    that more remain.
 12. Only `to-name` reads a short path, and only `to-path --short` writes one. They change no other
     answer.
 13. Each operand or nonblank line that's converted gives one line of output, in order.
@@ -99,6 +100,9 @@ None.
 - A record that starts with `ref` or `search` is skipped. A search whose `result` code isn't 0 is
   refused as incomplete, and one with no `result` is skipped. A record that starts with anything else
   is refused.
+- Of the `pagedresults` lines in all of the `search` records, the last decides. If it has anything after
+  its first `cookie=`, in any case, it's reported as incomplete, after any other bad lines. A space
+  counts as something. A line with no `cookie=` doesn't say that more remain.
 - A `changetype` other than `add`, in any case, is refused.
 - A reference is any value of an entry, other than its `dn`, `distinguishedName` or `entryDN`, that
   reads as a whole distinguished name. A path isn't one, nor is text with a bare tab or line break.

@@ -112,7 +112,8 @@ a value as `\09`.
 
 With `--ldif`, `duplicates`, `tree` and `move` read an export, such as ldapsearch or ldifde writes.
 Each record's `dn` counts as one line of a list, even if it's folded or in base64. An export that has
-changes other than additions, or whose search says that it didn't finish, is refused.
+changes other than additions, or whose search says that it didn't finish, is refused. That includes
+one whose last `pagedresults` line still has a cookie, which says that more pages remain.
 
 `move` also lists the references into the branch: the other values that are distinguished names.
 
@@ -164,6 +165,8 @@ The exit code is 0 for success or yes, 1 for no or a collision, 2 for input that
   `example.com/CN=Users/Lee` or `example.com/OU=Sales`.
 - **An export has to be UTF-8,** though values other than names may be binary. Convert a UTF-16 one,
   as `ldifde -u` writes, first.
+- **An export that reports its pages only in comments isn't checked** for missing pages, since comments
+  are skipped. `ldapsearch -L` writes such an export.
 - **A name inside a longer value isn't found,** as in `gPLink`, or in a `uniqueMember` that ends in
   `#'0101'B`. Nor is one behind a URL, which is never opened.
 - **Only the references in the export are found.** If the server gave just part of a large group, as

@@ -14,6 +14,11 @@ pub table Mistake | message: Str {
   incomplete      | "the search's result code isn't 0, so the export is incomplete"
 }
 
+// The line that reports an export's last page says that more remain.
+pub data MorePages { line_number: Int }
+
+pub const more_pages = "the last page's cookie says that more remain, so the export is incomplete"
+
 // `attribute` is as it was written, and `kind` is that in lower case, without its options.
 // `value` is decoded. It's none for a URL, which is never opened.
 pub data Field { attribute: List<u8>, kind: Text, value: List<u8>? }
@@ -23,14 +28,16 @@ pub type Item = dn(List<u8>) | field(Field)
 
 type Record = entry | search | referral
 
-// `record` is the kind that's being read, or none between two records.
-pub type Reader { record: Record? = none }
+pub type Reader {
+  record: Record? = none,  // the kind that's being read, or none between two records
+  open_page: Int? = none,  // the line of the latest page, if its cookie says that more remain
+}
 
 pub fn Reader.new() -> Reader { Reader {} }
 
 // Reads the next line, with its continuations joined to it. Returns none if it's no part of an
 // entry. Reading can go on after a failure, to find the other bad lines.
-pub fn Reader.read(edit self, line: [u8]) -> Item? {
+pub fn Reader.read(edit self, line: [u8], number: Int) -> Item? {
   // No entry is ever skipped, whatever came before it.
   claim if succeeds and read_field(line) returns field and field.kind == "dn" {
     result is some(:dn(text)) and field.value == text
@@ -51,7 +58,18 @@ pub fn Reader.read(edit self, line: [u8]) -> Item? {
   if line[0] == '#' { return none }
   if line[0] == ' ' { fail Mistake.stray_space }
 
-  if @record is some(record) { read_in(record, read_field(line)) } else { @start_record(line) }
+  record = @record else return @start_record(line)
+  field = read_field(line)
+  if record is :search and field.kind == "pagedresults" {
+    @open_page = if has_cookie(field) { number } else { none }
+  }
+
+  read_in(record, field)
+}
+
+// Call this after the last line, since every page but the last has a cookie.
+pub fn Reader.finish(self) {
+  if @open_page is some(line_number) { fail MorePages { line_number } }
 }
 
 fn Reader.start_record(edit self, line: [u8]) -> Item? {
@@ -89,6 +107,13 @@ fn is_add(change: Field) -> Bool {
 // A result is a code and then its meaning, as in `4 Size limit exceeded`.
 fn is_success(outcome: Field) -> Bool {
   outcome.value is some(value) and value.cut(' ').0.parse_digits(10) == 0
+}
+
+// A page is reported as in `estimate=9 cookie=AQ==`, with nothing after `cookie=` if it's the last.
+fn has_cookie(page: Field) -> Bool {
+  page.value is some(value)
+    and value.lower_ascii().cut_bytes("cookie=") is (_, some(cookie))
+    and not cookie.is_empty()
 }
 
 fn read_field(line: [u8]) -> Field {

@@ -39,8 +39,8 @@ expect read_field(
 // Describes each item and each mistake. A bar separates the lines.
 fn outline(export: Str) -> Text {
   var reader = Reader.new(), seen = List<Text>()
-  for line in export.split('|') {
-    item = reader.read(line) catch mistake {
+  for index, line in export.split('|').list() {
+    item = reader.read(line, index + 1) catch mistake {
       seen.push("({mistake.name})")
       continue
     }

@@ -67,6 +67,7 @@ spec fn is_all_read() -> Bool {
     and reading.read_path never failed
     and reading.read_any_path never failed
     and ldif.Reader.read never failed
+    and ldif.Reader.finish never failed
     and References.add never failed
 }
 
@@ -97,13 +98,12 @@ fn unfold(edit input: io.Reader, edit line: List<u8>) -> Int {
 }
 
 // Passes on each line of a list that isn't blank, or each unfolded line of an export, with its
-// number. It reports every line that `handle` refuses and then fails, since an answer that left one
-// out could be wrong.
+// number. It reports every line that `handle` refuses, and returns how many there were.
 fn each_line(
   file: Path?,
   is_ldif: Bool,
   handle: fn([u8], Int) fails reading.Error | ldif.Mistake | NotAName,
-) {
+) -> Int {
   var lines_read = 0, bad_lines = 0
   {
     var input = io.reader_or_stdin(file)
@@ -136,6 +136,11 @@ fn each_line(
     fail Refusal { message: "{e}" }
   }
 
+  bad_lines
+}
+
+// An answer that left a line out could be wrong.
+fn refuse_if_any(bad_lines: Int) {
   if bad_lines > 0 {
     fail Refusal { message: "{bad_lines.with_noun("line", "lines")} couldn't be read" }
   }
@@ -155,10 +160,10 @@ fn each_name(
   handle_field: fn(ldif.Field, Int, [u8]) fails NotAName,
 ) {
   var export = ldif.Reader.new(), dn = List<u8>()
-  each_line(file, is_ldif, (line, number) => {
+  var bad_lines = each_line(file, is_ldif, (line, number) => {
     if not is_ldif { return read_listed(line, number, handle) }
 
-    match export.read(line) {
+    match export.read(line, number) {
       some(:dn(text)) => {
         dn = text
         read_listed(dn, number, handle)
@@ -167,6 +172,13 @@ fn each_name(
       none => {}
     }
   })
+
+  export.finish() catch e {
+    complain("line {e.line_number}: {ldif.more_pages}")
+    bad_lines += 1
+  }
+
+  refuse_if_any(bad_lines)
 }
 
 fn read_directory(file: Path?, is_ldif: Bool) -> Directory {
@@ -204,10 +216,12 @@ fn convert_each(arguments: [Text], to: Form) -> Answer {
   }
 
   if arguments.is_empty() {
-    each_line(none, is_ldif: false, (line, _) => {
+    bad_lines = each_line(none, is_ldif: false, (line, _) => {
       reading.check_one_cell(line)
       output.add("{convert(line, to)}\n")
     })
+
+    refuse_if_any(bad_lines)
   }
 
   Answer { output }
@@ -253,7 +267,7 @@ fn read_preview(move: Move, file: Path?, is_ldif: Bool, edit references: Referen
     last ldif.Reader.read returned some(:field(field)) and field == added
   }
 
-  claim before ldif.Reader.read(_, _) { not is_all_read() or is_every_field_added() }
+  claim before ldif.Reader.read(_, _, _) { not is_all_read() or is_every_field_added() }
   claim if succeeds { is_every_field_added() }
 
   var preview = Preview.new(move)

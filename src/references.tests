@@ -3,8 +3,8 @@ import ./writing { write_name }
 
 fn field_in(line: Str) -> Field {
   var reader = ldif.Reader.new()
-  _ = reader.read("dn: O=holder")
-  some(:field(field)) = reader.read(line) else panic("it's a field of the entry")
+  _ = reader.read("dn: O=holder", 1)
+  some(:field(field)) = reader.read(line, 2) else panic("it's a field of the entry")
   field
 }
 
