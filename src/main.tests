@@ -667,6 +667,35 @@ test "an export is answered just when its searches finished" (searches: Searches
   })
 }
 
+const bare_cr = "a CR has to be followed by LF, and a value with a CR in it needs base64"
+
+test "a bare CR can't hide an export's entries" with scenarios {
+  with_tool(() => {
+    in_value = "dn: CN=Lee,OU=Sales,DC=com\ncn: Lee\r\rdn: CN=Lee,OU=Field,DC=com\r"
+    expect run_command("move OU=Sales,DC=com --to OU=Field,DC=com --ldif", in_value)
+      == refuses_line(2, bare_cr)
+
+    in_comment = "# extended LDIF\rdn: CN=Lee,DC=com\r\rdn: CN=Lee,DC=com\r"
+    expect run_command("duplicates --ldif", in_comment) == refuses_line(1, bare_cr)
+  })
+}
+
+test "only the line with a bare CR is blamed, by the number of its start" with scenarios {
+  (export, number) = each([
+    ("dn: O=a\r\r\ncn: x\n", 1),
+    ("dn: O=a\ncn: x\n y\n \rz\nsn: x\n", 2),
+    ("dn: O=a\n\n\r", 3),
+    ("# a\rb\ndn: O=a\n", 1),
+    ("version: 1\r\r\ndn: O=a\n", 1),
+    ("ref: a\rb\nref: c\n", 1),
+    ("search: 2\npagedresults: cookie=\r", 2),
+  ])
+
+  with_tool(() => {
+    expect run_command("tree --ldif", export) == refuses_line(number, bare_cr)
+  })
+}
+
 test "two records with no empty line between them are refused" with scenarios {
   export = "dn: CN=Lee,OU=Sa\n les,DC=com\ncn: Lee\ndn: CN=Lee,OU=Field,DC=com\n"
   with_tool(() => {
