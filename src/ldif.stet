@@ -38,6 +38,9 @@ pub fn Reader.new() -> Reader { Reader {} }
 // Reads the next line, with its continuations joined to it. Returns none if it's no part of an
 // entry. Reading can go on after a failure, to find the other bad lines.
 pub fn Reader.read(edit self, line: [u8], number: Int) -> Item? {
+  // What may be several lines is never read, or skipped, as one.
+  claim if line.has('\r') { fails }
+
   // No entry is ever skipped, whatever came before it.
   claim if succeeds and read_field(line) returns field and field.kind == "dn" {
     result is some(:dn(text)) and field.value == text

@@ -696,6 +696,43 @@ test "only the line with a bare CR is blamed, by the number of its start" with s
   })
 }
 
+// Returns where each line with a bare CR starts. It works on the raw bytes of the whole export.
+fn lines_with_bare_cr(export: [u8]) -> List<Int> {
+  var numbers = List<Int>(), number = 1, start = 1, is_empty = true
+  for at, byte in export {
+    next = export.get(at + 1)
+    if byte == '\n' {
+      number += 1
+      if is_empty or next != ' ' { start = number }
+      is_empty = true
+    } else if not (byte == '\r' and next == '\n') {
+      is_empty = false
+      if byte == '\r' { numbers.push_unique(start) }
+    }
+  }
+
+  numbers
+}
+
+test "each line with a bare CR is refused, wherever it is" (
+  export: Export,
+  searches: Searches,
+  places: List<u16>,
+) with scenarios {
+  var text = export.write().export + searches.write().0.export
+  for place in places { text.insert(text.size - place % (text.size + 1), '\r') }
+
+  expected = lines_with_bare_cr(text).map(number => "untangle: line {number}: {bare_cr}")
+  with_tool(() => {
+    for command in list_commands {
+      answer = run_command("{command} --ldif", text)
+      expect answer.stderr.lines().filter(line => line.ends_with(bare_cr)).join("\n")
+        == expected.join("\n")
+      if not expected.is_empty() { expect answer.exit_code == 2 and answer.stdout == "" }
+    }
+  })
+}
+
 test "two records with no empty line between them are refused" with scenarios {
   export = "dn: CN=Lee,OU=Sa\n les,DC=com\ncn: Lee\ndn: CN=Lee,OU=Field,DC=com\n"
   with_tool(() => {
