@@ -19,8 +19,8 @@ None.
    or encoded. So a reference never shows that an entry exists.
 10. A move lists every reference into the branch and no other, and changes only the container's share
     of it.
-11. An export with anything refused in it gets no answer. Nor does one whose last page's cookie says
-    that more remain.
+11. An export with anything refused in it gets no answer. Nor does one with a bare CR, or one whose
+    last page's cookie says that more remain.
 12. Only `to-name` reads a short path, and only `to-path --short` writes one. They change no other
     answer.
 13. Each operand or nonblank line that's converted gives one line of output, in order.
@@ -85,6 +85,9 @@ None.
 ## Other rules for an export (`--ldif`)
 - Lines end in LF or CR LF. A line that starts with a space continues the nonempty line above, without
   that space, and is refused if there's none. Joined lines take the first one's number.
+- A line with a CR that isn't directly followed by LF is refused, even in a comment, a continuation or a
+  skipped record, or at the very end. Whatever else is wrong with it, the message is about the CR.
+  Base64 may encode a CR, except in a name.
 - A comment starts with `#`, can be continued, and doesn't end a record. Only an empty line does, and
   not one of spaces or tabs.
 - Every other line is `attribute: text`, `attribute:: base64` or `attribute:< URL`. Spaces after the

@@ -113,7 +113,8 @@ a value as `\09`.
 With `--ldif`, `duplicates`, `tree` and `move` read an export, such as ldapsearch or ldifde writes.
 Each record's `dn` counts as one line of a list, even if it's folded or in base64. An export that has
 changes other than additions, or whose search says that it didn't finish, is refused. That includes
-one whose last `pagedresults` line still has a cookie, which says that more pages remain.
+one whose last `pagedresults` line still has a cookie, which says that more pages remain. Lines have
+to end in LF or CR LF, and an export with a CR anywhere else is refused too.
 
 `move` also lists the references into the branch: the other values that are distinguished names.
 

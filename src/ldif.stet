@@ -4,6 +4,7 @@ import ./names { Attribute }
 
 pub table Mistake | message: Str {
   bad_line        | "expected ATTRIBUTE: TEXT, ATTRIBUTE:: BASE64 or ATTRIBUTE:< URL"
+  bare_cr         | "a CR has to be followed by LF, and a value with a CR in it needs base64"
   bad_base64      | "the value after :: isn't base64"
   stray_space     | "a line that starts with a space continues the one above, and there's nothing there"
   bad_version     | "only version 1 of LDIF can be read"
@@ -56,6 +57,15 @@ pub fn Reader.read(edit self, line: [u8], number: Int) -> Item? {
   if line.is_empty() {
     @record = none
     return none
+  }
+
+  if line.has('\r') {
+    // The line may still start a record, so that the lines after it aren't blamed too.
+    if @record is none and line[0] is not '#' | ' ' {
+      _ = @start_record(line) catch _ {}
+    }
+
+    fail Mistake.bare_cr
   }
 
   if line[0] == '#' { return none }

@@ -746,7 +746,8 @@ test "a dn is refused just as a list's line is, even if it's encoded" with scena
     for command in list_commands {
       refusal = run_command(command, text)
       expect refusal.exit_code == 2
-      expect run_command("{command} --ldif", "dn: {text}\ncn: x") == refusal
+      expect run_command("{command} --ldif", "dn: {text}\ncn: x")
+        == if text.has('\r') { refuses_line(1, bare_cr) } else { refusal }
       expect run_command("{command} --ldif", "dn:: {codec.base64(text)}\ncn: x") == refusal
     }
   })
