@@ -440,6 +440,51 @@ test "a move with collisions lists them and exits with 1" with scenarios {
   })
 }
 
+fn leaves(parent: Str) -> Text {
+  "The new name has no container, so the branch would leave {parent}. "
+    + "Check that --to is the whole name."
+}
+
+test "a rename with half a name gets a warning" with scenarios {
+  to = each("OU=Field", "DC=com/OU=Field")
+  with_tool(() => {
+    listed = lines(["CN=Lee,OU=Sales,DC=com", "CN=Lee,OU=Field,DC=com"])
+    expect untangle(["move", "OU=Sales,DC=com", "--to", to], listed) == prints([
+      "1 name is affected:",
+      "  line 1: CN=Lee,OU=Sales,DC=com",
+      "       -> CN=Lee,{to}",
+      "No collisions.",
+      leaves("DC=com"),
+    ])
+  })
+}
+
+test "that warning names the whole parent, and comes before those of references" with scenarios {
+  export = "dn: CN=Lee,{sales}\n\ndn: CN=Lee,OU=Field,DC=example,DC=com\nseeAlso: CN=Lee,OU=Field\n"
+  with_tool(() => {
+    expect run_command("move /DC=com/DC=example/OU=Sales --to OU=Field --ldif", export) == prints([
+      "1 name is affected:",
+      "  line 1: CN=Lee,OU=Sales,DC=example,DC=com",
+      "       -> CN=Lee,OU=Field",
+      "No references are affected.",
+      "No collisions.",
+      leaves("DC=example,DC=com"),
+      "Line 4 already refers to CN=Lee,OU=Field, which would be a moved entry.",
+    ])
+  })
+}
+
+test "renaming a container that's already at the top gets no warning" with scenarios {
+  with_tool(() => {
+    expect run_command("move O=Acme --to O=Apex", "CN=Lee,O=Acme\n") == prints([
+      "1 name is affected:",
+      "  line 1: CN=Lee,O=Acme",
+      "       -> CN=Lee,O=Apex",
+      "No collisions.",
+    ])
+  })
+}
+
 fn result_of(outcome: Outcome) -> CommandResult {
   match outcome {
     :refused(message) => refuses([message])
