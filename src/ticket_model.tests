@@ -178,6 +178,13 @@ pub fn Ticket.outcome(self, to: [Step]) -> Outcome {
     )
   }
 
+  if to.size == 1 and @from.size > 1 {
+    lines.push(
+      "The new name has no container, so the branch would leave {@printed(@from[..@from.size - 1])}. "
+        + "Check that --to is the whole name."
+    )
+  }
+
   :report(lines, collisions.is_empty())
 }
 
