@@ -67,6 +67,8 @@ None.
 - A move to another spelling of the same name is allowed, and never collides.
 - A move is refused if the list has nothing at or under the container. If the list doesn't show that
   the new parent exists, the preview says so, and the exit code is unchanged.
+- The warning about a `--to` of one component goes in the same place, and is given even if the move
+  collides.
 
 ## Other rules for a short path
 - A domain is two or more labels of ASCII letters, digits and hyphens, joined by dots, with no escapes

@@ -104,7 +104,13 @@ A second destination is refused.
       CN=Lee,OU=Sales,DC=com
         would land on line 3: CN=Lee,OU=Field,DC=com
 
-It can only see collisions with the entries in the list and their containers. Put nothing but one
+A `--to` of one component moves the branch to the top. That's easy to do by mistake, as with
+`--to OU=Field`, or a path that has lost its first slash. So unless the container is at the top already,
+the preview adds this line, and keeps its exit code:
+
+    The new name has no container, so the branch would leave DC=com. Check that --to is the whole name.
+
+`move` can only see collisions with the entries in the list and their containers. Put nothing but one
 name on each line. A name with a bare tab is refused, so remove any second column, and write a tab in
 a value as `\09`.
 

@@ -42,6 +42,11 @@ pub fn Move.apply(self, name: Name) -> Name? {
   if matching.is_within(name, @from) { @to + name[@from.size..] } else { none }
 }
 
+// Returns the container's parent, if the move would take the branch from there to the top.
+pub fn Move.parent_left_for_top(self) -> Name? {
+  if @to.size == 1 { names.parent(@from) } else { none }
+}
+
 // A move never merges two entries of the branch, or splits one in two. That's why collisions are
 // only looked for between the branch and what stays.
 pub proof fn branch_keeps_its_entries(move: Move, first: Name, second: Name) {

@@ -67,6 +67,11 @@ pub fn move(preview: Preview, collisions: [Collision], references: read Referenc
     )
   }
 
+  if preview.move.parent_left_for_top() is some(parent) {
+    output.add("The new name has no container, so the branch would leave {write_name(parent)}. ")
+    output.add("Check that --to is the whole name.\n")
+  }
+
   if references is some(found) {
     for bystander in found.inherited(preview.renames) {
       line = bystander.line
