@@ -1,6 +1,7 @@
 // These tests run the real main on a simulated machine.
 import codec
 import shlex
+import sim
 import unicode
 import server/scenarios { CommandResult, run_command, start_command, write_file }
 import ./export_model { Export, Searches }
@@ -1142,5 +1143,44 @@ test "each name gives one short path, in order, which names it again" (ticket: T
     for at, name in names {
       expect untangle(["same", name, again[at]]) == prints(["the same"])
     }
+  })
+}
+
+const lee_in_sales = "CN=Lee,OU=Sales,DC=com"
+const lee_in_field = "CN=Lee,OU=Field,DC=com"
+const list_changed = `"list": it changed while it was being read`
+
+// It's long enough to take several reads.
+fn long_list(first: Str, last: Str) -> Text {
+  "{first}\n" + List.filled_by(600, at => "CN=u{at},OU=Other,DC=com\n").join("") + "{last}\n"
+}
+
+// The second result is none if the command ended before that file operation.
+fn overwrite_during(command: Str, operation: Int, contents: Str) -> (CommandResult, Bool) {
+  (answer, overwrite) = sim.pause_at_file_operation(
+    operation,
+    1m,
+    () => run_command(command),
+    _ => write_file("list", contents),
+  )
+
+  (answer, overwrite is not none)
+}
+
+test "a list that's overwritten while it's read isn't called clear" with scenarios {
+  with_tool(() => {
+    var refusals = 0
+    for operation in 1..=20 {
+      write_file("list", long_list(lee_in_sales, lee_in_field))
+      (answer, _) = overwrite_during(
+        "move OU=Sales,DC=com list --to OU=Field,DC=com",
+        operation,
+        long_list(lee_in_field, lee_in_sales),
+      )
+
+      if answer == refuses([list_changed]) { refusals += 1 } else { expect answer.exit_code == 1 }
+    }
+
+    expect refusals > 0
   })
 }
