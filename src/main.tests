@@ -1,4 +1,5 @@
 // These tests run the real main on a simulated machine.
+import arrays
 import codec
 import shlex
 import sim
@@ -1155,7 +1156,7 @@ fn long_list(first: Str, last: Str) -> Text {
   "{first}\n" + List.filled_by(600, at => "CN=u{at},OU=Other,DC=com\n").join("") + "{last}\n"
 }
 
-// The second result is none if the command ended before that file operation.
+// The second result is false if the command ended before that file operation.
 fn overwrite_during(command: Str, operation: Int, contents: Str) -> (CommandResult, Bool) {
   (answer, overwrite) = sim.pause_at_file_operation(
     operation,
@@ -1182,5 +1183,58 @@ test "a list that's overwritten while it's read isn't called clear" with scenari
     }
 
     expect refusals > 0
+  })
+}
+
+fn as_export(list: Str) -> Text { list.lines().map(name => "dn: {name}\n\n").join("") }
+
+// Each of these gives another answer than the first version, whatever the command.
+fn later_versions() -> List<Text> {
+  repeated = "CN=u10,OU=Other,DC=com"
+  [
+    long_list(repeated, lee_in_sales),                          // the same size
+    long_list(lee_in_sales, "{lee_in_field}\n{lee_in_sales}"),  // added to
+    long_list("CN=Kimberly,OU=Sales,DC=com", repeated),         // shifted, so that a line is torn
+    "{lee_in_sales}\n",                                         // cut short
+    "",
+  ]
+}
+
+test "a file that changes at any point of its reading gets no answer" with scenarios {
+  is_ldif = each(false, true)
+  action = each("duplicates", "tree", "move OU=Sales,DC=com --to OU=Field,DC=com")
+  command = "{action} list{if is_ldif { " --ldif" } else { "" }}"
+  versions = [long_list(lee_in_sales, lee_in_field), each(later_versions())]
+  [first, later] = arrays.map(versions, list => if is_ldif { as_export(list) } else { list })
+
+  with_tool(() => {
+    write_file("list", later)
+    from_later = run_command(command)
+    write_file("list", first)
+    from_first = run_command(command)
+
+    // The file is changed before each of the command's file operations in turn.
+    var outcomes = List<Str>()
+    for operation in 1..100 {
+      write_file("list", first)
+      (answer, was_changed) = overwrite_during(command, operation, later)
+      outcomes.push(
+        if answer == from_later {
+          "later"
+        } else if answer == from_first {
+          "first"
+        } else if answer.exit_code == 2
+            and answer.stdout == ""
+            and answer.stderr.ends_with("untangle: {list_changed}\n") {
+          "refused"
+        } else {
+          "wrong"
+        }
+      )
+      if not was_changed { break }
+    }
+
+    outcomes.dedup()
+    expect outcomes == ["later", "refused", "first"]
   })
 }
