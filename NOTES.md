@@ -24,6 +24,7 @@ None.
 12. Only `to-name` reads a short path, and only `to-path --short` writes one. They change no other
     answer.
 13. Each operand or nonblank line that's converted gives one line of output, in order.
+14. A named file that's seen to change while it's read gets no answer.
 
 ## Other rules
 - Names follow RFC 4514. Spaces around `,` `+` and `=`, a value in double quotes, `\/` and an `OID.`
@@ -35,6 +36,8 @@ None.
 - The empty name and the path `/` are refused. An empty value is allowed.
 - A list's blank lines are skipped, including those of nothing but spaces and tabs. Every bad line of
   a list or an export is reported, and then there's no answer at all.
+- Lines that were refused before a file was seen to change are still reported, and then the change is.
+  `to-path` and `to-name` check their standard input for changes as the other commands do.
 - Refusing a list's line that starts with `dn:`, in any case, suggests `--ldif`. `to-path` and
   `to-name` do so too, and the message names the commands that have it.
 - A name or a path with a bare tab is refused, even at either end or between double quotes, although

@@ -150,6 +150,24 @@ The last line warns that Lee would inherit someone else's place in Admins. A ref
 so it never shows that an entry exists, and reporting one doesn't change the exit code. `move` refuses
 a nonempty `member`, `uniqueMember`, `memberOf` or `manager` that isn't a distinguished name.
 
+## A file that changes
+
+A list or an export is refused if its size or its modification time changes while it's read, since
+pieces of two versions may have been read. Run the command again when the file is finished. One that's
+replaced by a rename is answered from the whole version that was opened, so that's the safe way to
+refresh one.
+
+Standard input is checked too when it's a whole file that's open only for reading, as with `< list`.
+These changes go unseen:
+
+- Any change to what feeds a pipe, named or not, as in `cat list | untangle tree`, or to a standard
+  input that another program has already read part of.
+- One that leaves the size and the time as they were. That can happen within one tick of the disk's
+  clock, by putting the time back as `cp -p` does, through a memory mapping, or on a network disk that
+  reports changes late.
+- One that began before the reading and is paused for all of it. A half-written file is then read as
+  it stands.
+
 ## Exit codes
 
 The exit code is 0 for success or yes, 1 for no or a collision, 2 for input that can't be used, and

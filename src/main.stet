@@ -85,6 +85,19 @@ fn read_argument<T: Owned>(argument: Str, read: fn([u8]) -> T fails reading.Erro
 
 fn name_argument(argument: Str) -> Name { read_argument(argument, reading.read_name) }
 
+// Gives `read` the file, or standard input if there's none. It refuses a file that changes
+// meanwhile, since pieces of two versions may have been read.
+fn with_input(path: Path?, read: fn(take io.Reader) fails io.Error) {
+  opened: io.File? = if path is some(named) { io.open(named) } else { io.open_stdin() }
+  file = opened else return read(io.stdin())
+  if file.stat().kind is not :file { return read(file.reader()) }
+
+  // A read fails with `busy` if the file has become shorter.
+  file.fail_if_changed(() => read(file.reader())) catch io.Error { reason: :changed | :busy, .. } {
+    fail Refusal { message: "\"{symbols.visible(file.name)}\": it changed while it was being read" }
+  }
+}
+
 // Adds the lines that continue an export's `line` to it, and returns how many there were.
 fn unfold(edit input: io.Reader, edit line: List<u8>) -> Int {
   var count = 0
@@ -105,8 +118,8 @@ fn each_line(
   handle: fn([u8], Int) fails reading.Error | ldif.Mistake | NotAName,
 ) -> Int {
   var lines_read = 0, bad_lines = 0
-  {
-    var input = io.reader_or_stdin(file)
+  with_input(file, reader => {
+    var input = reader
     while input.read_line() is some(start) {
       // Any refusal so far has been counted.
       invariant bad_lines >= 0 and (bad_lines > 0 or is_all_read())
@@ -132,7 +145,7 @@ fn each_line(
         bad_lines += 1
       }
     }
-  } catch e {
+  }) catch io.Error(e) {
     fail Refusal { message: "{e}" }
   }
 

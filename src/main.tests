@@ -1192,10 +1192,10 @@ fn as_export(list: Str) -> Text { list.lines().map(name => "dn: {name}\n\n").joi
 fn later_versions() -> List<Text> {
   repeated = "CN=u10,OU=Other,DC=com"
   [
-    long_list(repeated, lee_in_sales),                          // the same size
-    long_list(lee_in_sales, "{lee_in_field}\n{lee_in_sales}"),  // added to
-    long_list("CN=Kimberly,OU=Sales,DC=com", repeated),         // shifted, so that a line is torn
-    "{lee_in_sales}\n",                                         // cut short
+    long_list(repeated, lee_in_sales),  // the same size
+    long_list(lee_in_sales, "{lee_in_field}\nO=a,{lee_in_sales}"),  // added to
+    long_list("CN=Kimberly,OU=Sales,DC=com", repeated),  // shifted, so that a line is torn
+    "{lee_in_sales}\n",  // cut short
     "",
   ]
 }
