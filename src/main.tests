@@ -365,6 +365,31 @@ test "the tree has each entry once, sorted, under its real container" with scena
   })
 }
 
+test "an attribute is drawn before a longer one that begins with it" with scenarios {
+  siblings: [Str] = [
+    "O1=z",
+    "O-x=z",
+    "O1=a+O=y",
+    "O=z",
+    "organizationName=b",
+    "extensionAttribute10=a",
+    "extensionAttribute1=b",
+  ]
+
+  with_tool(() => {
+    expect untangle(["tree"], siblings.map(each => "{each},DC=com\n").join("")) == prints([
+      "DC=com",
+      "├── extensionAttribute1=b",
+      "├── extensionAttribute10=a",
+      "├── organizationName=b",
+      "├── O1=a+O=y",
+      "├── O=z",
+      "├── O-x=z",
+      "└── O1=z",
+    ])
+  })
+}
+
 // Reads a drawing as a person would: a row is in the nearest one above it that's one step further
 // left. Returns the path of each row.
 fn paths_in(drawing: Str) -> List<Text> {
