@@ -6,6 +6,7 @@ import sim
 import unicode
 import server/scenarios { CommandResult, run_command, start_command, write_file }
 import ./export_model { Export, Searches }
+import ./order_model { Siblings }
 import ./ticket_model { Outcome, Ticket }
 
 const pat = `CN=Doe\, Pat,OU=Sales,DC=example,DC=com`
@@ -411,6 +412,12 @@ test "the drawn tree shows each entry of the model once" (ticket: Ticket) with s
     drawn = untangle(["tree"], ticket.list())
     expect drawn.exit_code == 0
     expect paths_in(drawn.stdout).sorted() == ticket.paths().sorted()
+  })
+}
+
+test "siblings are drawn by attribute and then value" (siblings: Siblings) with scenarios {
+  with_tool(() => {
+    expect paths_in(untangle(["tree"], siblings.list()).stdout) == siblings.paths()
   })
 }
 

@@ -75,6 +75,16 @@ proof fn same_parts_same_key(first: Component, second: Component) {
   same_members_sorted(key(first), key(second), (a, b) => a < b)
 }
 
+// Keys put the parts of a component, and the siblings of a tree, in order.
+pub proof fn keys_sort_by_attribute_then_value(first: Part, second: Part) {
+  claim (part_key(first) < part_key(second))
+    == if is_same_attribute(first.attribute, second.attribute) {
+      value_key(first.value) < value_key(second.value)
+    } else {
+      attribute_key(first.attribute) < attribute_key(second.attribute)
+    }
+}
+
 // An attribute has no = or #, so the key can't be taken apart in two ways.
 fn part_key(part: Part) -> Text { attribute_key(part.attribute) + value_key(part.value) }
 
