@@ -25,6 +25,7 @@ None.
     answer.
 13. Each operand or nonblank line that's converted gives one line of output, in order.
 14. A named file that's seen to change while it's read gets no answer.
+15. Siblings are drawn in order of attribute and then value, however they're spelled or listed.
 
 ## Other rules
 - Names follow RFC 4514. Spaces around `,` `+` and `=`, a value in double quotes, `\/` and an `OID.`
@@ -62,7 +63,10 @@ None.
 - Control and invisible characters are printed as hex escapes, and so is a space at either end of a
   value that the program writes.
 - A listed name's containers exist too, so they're drawn and can collide. The tree spells each entry
-  as it first appeared, and sorts siblings by attribute and then value.
+  as it first appeared.
+- The tree sorts an attribute by its short name in lower case, before any longer one that begins with
+  it. Values sort as they're matched, with binary ones first. A component's parts are compared in that
+  order too, however they were written.
 - Two lines for one entry are both listed as affected by a move, and aren't a collision.
 - A move with `--to` more than once, or `--into` more than once, is refused, even if the values are
   equal. The message names the option.

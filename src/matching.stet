@@ -85,8 +85,9 @@ pub proof fn keys_sort_by_attribute_then_value(first: Part, second: Part) {
     }
 }
 
-// An attribute has no = or #, so the key can't be taken apart in two ways.
-fn part_key(part: Part) -> Text { attribute_key(part.attribute) + value_key(part.value) }
+// A space sorts before anything in an attribute. So the key can't be taken apart in two ways, and
+// an attribute comes before any longer one that begins with it.
+fn part_key(part: Part) -> Text { attribute_key(part.attribute) + " " + value_key(part.value) }
 
 pub fn is_same_attribute(first: Attribute, second: Attribute) -> Bool {
   attribute_key(first) == attribute_key(second)
