@@ -67,8 +67,12 @@ spec fn is_all_read() -> Bool {
     and reading.read_path never failed
     and reading.read_any_path never failed
     and ldif.Reader.read never failed
-    and ldif.Reader.finish never failed
     and References.add never failed
+}
+
+// The input hasn't been found to lack a page, or to have changed.
+spec fn is_whole() -> Bool {
+  ldif.Reader.finish never failed and Source.check_unchanged never failed
 }
 
 fn complain(message: Str) { io.print_error("untangle: {message}") }
@@ -85,16 +89,29 @@ fn read_argument<T: Owned>(argument: Str, read: fn([u8]) -> T fails reading.Erro
 
 fn name_argument(argument: Str) -> Name { read_argument(argument, reading.read_name) }
 
-// Gives `read` the file, or standard input if there's none. It refuses a file that changes
-// meanwhile, since pieces of two versions may have been read.
-fn with_input(path: Path?, read: fn(take io.Reader) fails io.Error) {
-  opened: io.File? = if path is some(named) { io.open(named) } else { io.open_stdin() }
-  file = opened else return read(io.stdin())
-  if file.stat().kind is not :file { return read(file.reader()) }
+// `file` is none for a standard input that's a stream. `opened` is its state before any read.
+type Source { file: io.File?, opened: io.Stat? }
 
-  // A read fails with `busy` if the file has become shorter.
-  file.fail_if_changed(() => read(file.reader())) catch io.Error { reason: :changed | :busy, .. } {
-    fail Refusal { message: "\"{symbols.visible(file.name)}\": it changed while it was being read" }
+fn Source.open(path: Path?) -> Source {
+  file: io.File? = if path is some(named) { io.open(named) } else { io.open_stdin() }
+  opened = file?.stat()
+  Source { file, opened }
+}
+
+fn Source.reader(self) -> io.Reader {
+  if @file is some(file) { file.reader() } else { io.stdin() }
+}
+
+// What was read from a file that has changed may be pieces of two versions. A pipe's time changes
+// with every write, and that does no harm.
+fn Source.check_unchanged(self) {
+  if @file is some(file) and @opened is some(opened) and opened.kind is :file {
+    now = file.stat()
+    if now.size != opened.size or now.modified != opened.modified {
+      fail Refusal {
+        message: "\"{symbols.visible(file.name)}\": it changed while it was being read",
+      }
+    }
   }
 }
 
@@ -112,44 +129,59 @@ fn unfold(edit input: io.Reader, edit line: List<u8>) -> Int {
 
 // Passes on each line of a list that isn't blank, or each unfolded line of an export, with its
 // number. It reports every line that `handle` refuses, and returns how many there were.
+fn read_lines(
+  take input: io.Reader,
+  is_ldif: Bool,
+  handle: fn([u8], Int) fails reading.Error | ldif.Mistake | NotAName,
+) -> Int {
+  var lines_read = 0, bad_lines = 0
+  while input.read_line() is some(start) {
+    // Any refusal so far has been counted.
+    invariant bad_lines >= 0 and (bad_lines > 0 or is_all_read())
+
+    var line = start
+    lines_read += 1
+    number = lines_read
+    if is_ldif {
+      lines_read += unfold(edit input, edit line)
+    } else if line.trim().is_empty() {
+      continue
+    }
+
+    handle(line, number) catch e {
+      reason = match e {
+        reading.Error(error) => error.describe()
+        ldif.Mistake(mistake) => mistake.message
+        NotAName(value) => value.describe()
+      }
+
+      hint = if not is_ldif and line.lower_ascii().starts_with("dn:") { ldif_hint } else { "" }
+      complain("line {number}: {reason}{hint}")
+      bad_lines += 1
+    }
+  }
+
+  bad_lines
+}
+
+// Calls `read_lines` on the file, or on standard input if there's none.
 fn each_line(
   file: Path?,
   is_ldif: Bool,
   handle: fn([u8], Int) fails reading.Error | ldif.Mistake | NotAName,
 ) -> Int {
-  var lines_read = 0, bad_lines = 0
-  with_input(file, reader => {
-    var input = reader
-    while input.read_line() is some(start) {
-      // Any refusal so far has been counted.
-      invariant bad_lines >= 0 and (bad_lines > 0 or is_all_read())
-
-      var line = start
-      lines_read += 1
-      number = lines_read
-      if is_ldif {
-        lines_read += unfold(edit input, edit line)
-      } else if line.trim().is_empty() {
-        continue
-      }
-
-      handle(line, number) catch e {
-        reason = match e {
-          reading.Error(error) => error.describe()
-          ldif.Mistake(mistake) => mistake.message
-          NotAName(value) => value.describe()
-        }
-
-        hint = if not is_ldif and line.lower_ascii().starts_with("dn:") { ldif_hint } else { "" }
-        complain("line {number}: {reason}{hint}")
-        bad_lines += 1
-      }
+  {
+    source = Source.open(file)
+    bad_lines = read_lines(source.reader(), is_ldif, handle) catch e {
+      source.check_unchanged()  // A read fails if the file has become shorter.
+      fail e
     }
-  }) catch io.Error(e) {
+
+    source.check_unchanged()
+    bad_lines
+  } catch io.Error(e) {
     fail Refusal { message: "{e}" }
   }
-
-  bad_lines
 }
 
 // An answer that left a line out could be wrong.
@@ -201,7 +233,9 @@ fn read_directory(file: Path?, is_ldif: Bool) -> Directory {
     not is_all_read() or Directory.add.calls.size == reading.read_name.calls.size
   }
 
-  claim if succeeds { Directory.add.calls.size == reading.read_name.calls.size }
+  claim if succeeds {
+    not is_all_read() or Directory.add.calls.size == reading.read_name.calls.size
+  }
 
   var entries = Directory.new()
   each_name(file, is_ldif, (name, line) => entries.add(name, line), (_, _, _) => {})
@@ -273,7 +307,9 @@ fn read_preview(move: Move, file: Path?, is_ldif: Bool, edit references: Referen
     not is_all_read() or Preview.add.calls.size == reading.read_name.calls.size
   }
 
-  claim if succeeds { Preview.add.calls.size == reading.read_name.calls.size }
+  claim if succeeds {
+    not is_all_read() or Preview.add.calls.size == reading.read_name.calls.size
+  }
 
   // Each of an entry's other fields is looked at once, as a possible reference.
   claim before References.add(_, added, _, _) {
@@ -281,7 +317,7 @@ fn read_preview(move: Move, file: Path?, is_ldif: Bool, edit references: Referen
   }
 
   claim before ldif.Reader.read(_, _, _) { not is_all_read() or is_every_field_added() }
-  claim if succeeds { is_every_field_added() }
+  claim if succeeds { not is_all_read() or is_every_field_added() }
 
   var preview = Preview.new(move)
   each_name(
@@ -355,6 +391,10 @@ fn main() -> u8 {
   // Once any text has been refused, no answer is printed.
   claim before io.with_stdout(_) { is_all_read() }
   claim is_all_read() or result == exit_refused
+
+  // Nor is one printed for an input that's been found not to be whole.
+  claim before io.with_stdout(_) { is_whole() }
+  claim is_whole() or result == exit_refused
 
   // Separate lines or columns are never read as one name, wherever they come from.
   claim before reading.read_name(text) { not symbols.has_line_break(text) }

@@ -83,6 +83,37 @@ pub proof fn keys_sort_by_attribute_then_value(first: Part, second: Part) {
     } else {
       attribute_key(first.attribute) < attribute_key(second.attribute)
     }
+
+  space_sorts_first(
+    attribute_key(first.attribute),
+    value_key(first.value),
+    attribute_key(second.attribute),
+    value_key(second.value),
+  )
+}
+
+proof fn space_sorts_first(attribute: [u8], value: [u8], other_attribute: [u8], other_value: [u8]) {
+  require every byte in attribute + other_attribute { byte > ' ' }
+
+  spec joined = attribute + [' '] + value
+  spec other = other_attribute + [' '] + other_value
+  claim joined.less(other)
+    == if attribute == other_attribute {
+      value.less(other_value)
+    } else {
+      attribute.less(other_attribute)
+    }
+
+  spec shorter = min(attribute.size, other_attribute.size)
+  if attribute == other_attribute {
+    less_past(joined, other, shorter + 1)
+  } else if attribute[..shorter] == other_attribute[..shorter] {
+    less_past(attribute, other_attribute, shorter)
+    less_past(joined, other, shorter)
+  } else {
+    less_before(attribute, other_attribute, shorter)
+    less_before(joined, other, shorter)
+  }
 }
 
 // A space sorts before anything in an attribute. So the key can't be taken apart in two ways, and
