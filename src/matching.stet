@@ -106,8 +106,10 @@ proof fn space_sorts_first(attribute: [u8], value: [u8], other_attribute: [u8], 
 
   spec shorter = min(attribute.size, other_attribute.size)
   if attribute == other_attribute {
+    // The values decide.
     less_past(joined, other, shorter + 1)
   } else if attribute[..shorter] == other_attribute[..shorter] {
+    // The shorter attribute's space meets a byte of the longer one.
     less_past(attribute, other_attribute, shorter)
     less_past(joined, other, shorter)
   } else {
