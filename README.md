@@ -233,16 +233,21 @@ found, including the words "No collisions".
   collision that's found is two such entries, and none is found twice.
 - **Lists.** Once `tree`, `duplicates` or `move` has read a name, it takes that name into account. It
   holds each entry once, with its containers and just its own lines.
+- **Order.** Two parts are compared by attribute, with a shorter one before any that begins with it,
+  and by value only if their attributes match. That the tree is drawn in that order, and which of two
+  values comes first, are only tested.
 - **Exports.** A value is read as the same bytes whether it's text or base64, though only base64 can
   keep a space at its start. Once a line is recognized as a `dn`, the LDIF reader passes on that line
-  and every other field of its record. That each `dn` then gets into the answer is only tested.
+  and every other field of its record. That each `dn` then gets into the answer is only tested. The
+  reader refuses every line that still has a CR in it once its ending is off.
 - **References.** A move looks once at each field of an entry, other than its `dn`. The field is
   affected exactly when its value is a distinguished name at or under the container, and its attribute
   isn't `distinguishedName` or `entryDN`. It's then renamed as an entry would be. A field is refused as
   a bad reference exactly when it's a nonempty `member`, `uniqueMember`, `memberOf` or `manager` that
   isn't a distinguished name.
 - **Refusals.** Once a name, or a line of an export, has been refused, no answer is printed, and the
-  exit code is 2.
+  exit code is 2. The same holds once a file is found to have changed, or an export to lack a page.
+  Finding those is only tested.
 
 The proofs don't rule out a crash, such as from running out of memory. That the written text is valid
 UTF-8 is checked on every call, and the program stops if it isn't.
@@ -264,9 +269,10 @@ These are only tested too:
   same tree, duplicates and collisions as a list of their names.
 - The entry and the text shown for each reference, and the "already refers to" warnings.
 - That every name on the command line is read, and that a second destination is refused.
+- The warning about a `--to` of one component.
 - The order of the tree, and the groups of duplicates. The answers of `same` and `under`, the whole
-  reports of `duplicates` and `move`, and the entries of the tree are compared with those of a simpler
-  program, on generated lists.
+  reports of `duplicates` and `move`, and the entries of the tree and their order are compared with those
+  of a simpler program, on generated lists.
 - The error messages, and the other exit codes.
 
 Nothing has been compared with a real directory server.
