@@ -1,5 +1,4 @@
 // These tests run the real main on a simulated machine.
-import arrays
 import codec
 import shlex
 import sim
@@ -1237,7 +1236,8 @@ test "a file that changes at any point of its reading gets no answer" with scena
   action = each("duplicates", "tree", "move OU=Sales,DC=com --to OU=Field,DC=com")
   command = "{action} list{if is_ldif { " --ldif" } else { "" }}"
   versions = [long_list(lee_in_sales, lee_in_field), each(later_versions())]
-  [first, later] = arrays.map(versions, list => if is_ldif { as_export(list) } else { list })
+  files = versions.map(list => if is_ldif { as_export(list) } else { list })
+  (first, later) = (files[0], files[1])
 
   with_tool(() => {
     write_file("list", later)
