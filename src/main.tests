@@ -270,6 +270,21 @@ test "explain lists each level and each of its parts" with scenarios {
   })
 }
 
+test "explain says which values are escaped, empty or binary" with scenarios {
+  name = `cn = "Doe, Pat" + E=#1603614062, OU=\20a, L=, 1.2=#04024869`
+  with_tool(() => {
+    expect untangle(["explain", name]) == prints([
+      `name  cn=Doe\, Pat+E=#1603614062,OU=\20a,L=,1.2=#04024869`,
+      `path  /1.2=#04024869/L=/OU=\20a/cn=Doe, Pat+E=#1603614062`,
+      "   1  cn: Doe, Pat",
+      "   +  E: a@b",
+      `   2  OU (escaped): \20a`,
+      "   3  L (empty)",
+      "   4  1.2 (binary): 04024869",
+    ])
+  })
+}
+
 test "same and under answer by their exit codes too" with scenarios {
   with_tool(() => {
     expect untangle(["same", pat, pat_path]) == prints(["the same"])
@@ -277,6 +292,21 @@ test "same and under answer by their exit codes too" with scenarios {
     expect untangle(["under", pat, "dc=COM"]) == prints(["under"])
     expect untangle(["under", "DC=com", pat]) == prints(["not under"], 1)
     expect untangle(["under", pat, ""]) == refuses(["'': the name is empty"])
+  })
+}
+
+test "same sees through notation, order, case, spaces and encoding at once" with scenarios {
+  name = `CN=Doe\, Pat+UID=pd,L=Straße`
+  path = "/l=STRASSE/userid=#0c025044+2.5.4.3=DOE,  PAT"
+  with_tool(() => {
+    expect untangle(["same", name, path]) == prints(["the same"])
+  })
+}
+
+test "an escaped comma doesn't put an entry under another" with scenarios {
+  with_tool(() => {
+    expect untangle(["under", `CN=Lee,CN=Bot\,OU=Sales,DC=com`, "OU=Sales,DC=com"])
+      == prints(["not under"], 1)
   })
 }
 
@@ -387,6 +417,14 @@ test "an attribute is drawn before a longer one that begins with it" with scenar
       "├── O-x=z",
       "└── O1=z",
     ])
+  })
+}
+
+test "a binary value is drawn before any text" with scenarios {
+  listed = lines(["CN=a,O=x", "CN=,O=x", "CN=#0401ff,O=x", `CN=\#1,O=x`, "cn=#0c0141,o=X"])
+  with_tool(() => {
+    expect untangle(["tree", "-"], listed)
+      == prints(["O=x", "├── CN=#0401ff", "├── CN=", `├── CN=\#1`, "└── CN=a"])
   })
 }
 
@@ -507,6 +545,26 @@ test "that warning names the whole parent, and comes before those of references"
   })
 }
 
+test "that warning is given even if the move collides" with scenarios {
+  with_tool(() => {
+    write_file("staff.txt", "CN=Lee,OU=Sales,DC=com\n\ncn=LEE,ou=field\n")
+    expect untangle(["move", "OU=Sales,DC=com", "staff.txt", "--to", "OU=Field"]) == prints(
+      [
+        "1 name is affected:",
+        "  line 1: CN=Lee,OU=Sales,DC=com",
+        "       -> CN=Lee,OU=Field",
+        "2 collisions:",
+        "  OU=Sales,DC=com",
+        "    would land on a container of other names: ou=field",
+        "  CN=Lee,OU=Sales,DC=com",
+        "    would land on line 3: cn=LEE,ou=field",
+        leaves("DC=com"),
+      ],
+      1,
+    )
+  })
+}
+
 test "renaming a container that's already at the top gets no warning" with scenarios {
   with_tool(() => {
     expect run_command("move O=Acme --to O=Apex", "CN=Lee,O=Acme\n") == prints([
@@ -549,6 +607,14 @@ test "a move that can't be previewed is refused" with scenarios {
       == refuses(["the list has nothing at or under OU=Sale,DC=com"])
     expect untangle(["move", "O=a", "--to", "O=b"], lines(["O=a", "O=b,"]))
       == refuses(["line 2: a separator has nothing on one side of it", "1 line couldn't be read"])
+  })
+}
+
+test "a container can't move into another spelling of itself" with scenarios {
+  command = "move OU=Sales,DC=com --into OU=East,ou=SALES,DC=com"
+  with_tool(() => {
+    expect run_command(command, "CN=Lee,OU=Sales,DC=com\n")
+      == refuses(["a container can't move into itself"])
   })
 }
 
@@ -880,6 +946,14 @@ test "without --ldif, a line that starts with dn: is refused with a hint" with s
   })
 }
 
+test "that hint follows the reason, and names the commands that have --ldif" with scenarios {
+  hint = "If this is an LDIF export, use --ldif with tree, duplicates or move"
+  with_tool(() => {
+    expect untangle(["duplicates"], "dn: CN=Lee,DC=com\n")
+      == refuses_line(1, "at 'dn: CN=Lee': {reading.Mistake.bad_attribute.message}. {hint}")
+  })
+}
+
 test "a move lists the references into the branch, wherever they're held" with scenarios {
   export: [Str] = [
     "dn: OU=Field,DC=com",
@@ -1099,6 +1173,14 @@ test "a short path needs a domain, its slash and no empty level" with scenarios 
       == refuses(["'Sales/Lee': a path has to start with a slash"])
     expect untangle(["to-name", "example.com"])
       == refuses(["'example.com': a domain needs a slash after it, as in example.com/"])
+  })
+}
+
+test "a short path's first bad level is shown, without the spaces around it" with scenarios {
+  path = `example.com/R\/D/ C++ Devs /#All Staff`
+  with_tool(() => {
+    expect untangle(["to-name", path])
+      == refuses(["'{path}': at 'C++ Devs': {reading.Mistake.no_equals.message}"])
   })
 }
 
