@@ -12,13 +12,11 @@ pub table Mistake | message: Str {
   late_dn         | "a dn has to be first in its record, so it needs an empty line before it"
   url_dn          | "a dn can't be a URL"
   change          | "only entries can be read, so a changetype has to be add"
-  incomplete      | "the search's result code isn't 0, so the export is incomplete"
+  failed_search   | "the search's result code isn't 0, so the export is incomplete"
+  more_pages      | "the last page's cookie says that more remain, so the export is incomplete"
 }
 
-// The line that reports an export's last page says that more remain.
-pub data MorePages { line_number: Int }
-
-pub const more_pages = "the last page's cookie says that more remain, so the export is incomplete"
+pub data Error { mistake: Mistake, line_number: Int }
 
 // `attribute` is as it was written, and `kind` is that in lower case, without its options.
 // `value` is decoded. It's none for a URL, which is never opened.
@@ -59,57 +57,67 @@ pub fn Reader.read(edit self, line: [u8], number: Int) -> Item? {
     return none
   }
 
-  if line.has('\r') {
-    // The line may still start a record, so that the lines after it aren't blamed too.
-    if @record is none and line[0] is not '#' | ' ' {
-      _ = @start_record(line) catch _ {}
-    }
+  {
+    field = try read_line(line)
+    record = @record else return @start_record(field)
+    @continue_record(record, field, number)
+  } catch mistake {
+    // A refused line may still start a record, so that the lines after it aren't blamed too.
+    if @record is none { @record = record_meant_by(line) }
 
-    fail Mistake.bare_cr
+    fail Error { mistake, line_number: number }
   }
-
-  if line[0] == '#' { return none }
-  if line[0] == ' ' { fail Mistake.stray_space }
-
-  record = @record else return @start_record(line)
-  field = read_field(line)
-  if record is :search and field.kind == "pagedresults" {
-    @open_page = if has_cookie(field) { number } else { none }
-  }
-
-  read_in(record, field)
 }
 
 // Call this after the last line, since every page but the last has a cookie.
 pub fn Reader.finish(self) {
-  if @open_page is some(line_number) { fail MorePages { line_number } }
+  if @open_page is some(line_number) { fail Error { mistake: :more_pages, line_number } }
 }
 
-fn Reader.start_record(edit self, line: [u8]) -> Item? {
-  // If this line is refused, the rest of its record isn't blamed for that too.
-  @record = :entry
-
-  field = read_field(line)
+fn Reader.start_record(edit self, take field: Field) -> Item? {
+  @record = record_started_by(field.kind)
   match field.kind {
-    "dn" => return :dn(field.value else fail Mistake.url_dn)
-    "search" => @record = :search
-    "ref" => @record = :referral
-    "version" => {
-      @record = none
-      if field.value != "1".bytes { fail Mistake.bad_version }
-    }
+    "dn" => :dn(field.value else fail Mistake.url_dn)
+    "version" if field.value != "1".bytes => fail Mistake.bad_version
+    "version" | "search" | "ref" => none
     else => fail Mistake.no_dn
+  }
+}
+
+table record_started_by(kind: Str) -> Record? {
+  "version" => none
+  "search"  => :search
+  "ref"     => :referral
+  else      => :entry
+}
+
+// Returns the record that a refused line was most likely meant to start.
+fn record_meant_by(line: [u8]) -> Record? {
+  if line[0] is '#' | ' ' { return none }
+
+  field = read_field(line) catch _ { return :entry }
+  record_started_by(field.kind)
+}
+
+fn Reader.continue_record(edit self, record: Record, take field: Field, number: Int) -> Item? {
+  if field.kind == "dn" { fail Mistake.late_dn }
+  if field.kind == "changetype" and not is_add(field) { fail Mistake.change }
+
+  match record {
+    :entry => return :field(field)
+    :search => @read_outcome(field, number)
+    :referral => {}
   }
 
   none
 }
 
-fn read_in(record: Record, take field: Field) -> Item? {
+// A search's record says whether the export is complete.
+fn Reader.read_outcome(edit self, field: Field, number: Int) {
   match field.kind {
-    "dn" => fail Mistake.late_dn
-    "changetype" if not is_add(field) => fail Mistake.change
-    "result" if record is :search and not is_success(field) => fail Mistake.incomplete
-    else => if record is :entry { :field(field) } else { none }
+    "result" if not is_success(field) => fail Mistake.failed_search
+    "pagedresults" => @open_page = if has_cookie(field) { number } else { none }
+    else => {}
   }
 }
 
@@ -127,6 +135,17 @@ fn has_cookie(page: Field) -> Bool {
   page.value is some(value)
     and value.lower_ascii().cut_bytes("cookie=") is (_, some(cookie))
     and not cookie.is_empty()
+}
+
+// Reads a line that isn't empty. Returns none for a comment.
+fn read_line(line: [u8]) -> Field? {
+  if line.has('\r') { fail Mistake.bare_cr }
+
+  match line[0] {
+    '#' => none
+    ' ' => fail Mistake.stray_space
+    else => read_field(line)
+  }
 }
 
 fn read_field(line: [u8]) -> Field {

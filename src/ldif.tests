@@ -40,8 +40,9 @@ expect read_field(
 fn outline(export: Str) -> Text {
   var reader = Reader.new(), seen = List<Text>()
   for index, line in export.split('|').list() {
-    item = reader.read(line, index + 1) catch mistake {
-      seen.push("({mistake.name})")
+    item = reader.read(line, index + 1) catch e {
+      expect e.line_number == index + 1
+      seen.push("({e.mistake.name})")
       continue
     }
 
@@ -73,6 +74,21 @@ test outline {
   "ref: x|-|y:: z"                                   => "(bad_line) (bad_base64)"
 }
 
+test "a refused line starts the record that it was meant to" {
+  (first, after) = each([
+    ("dn: O=a\r", "(bare_cr) result"),
+    ("x\r", "(bare_cr) result"),
+    ("search:: \r", "(bare_cr) result"),
+    ("search: 2\r", "(bare_cr) (failed_search)"),
+    ("ref: x\r", "(bare_cr)"),
+    ("version: 1\r", "(bare_cr) (no_dn)"),
+    ("# x\r", "(bare_cr) (no_dn)"),
+    (" x\r", "(bare_cr) (no_dn)"),
+  ])
+
+  expect outline("{first}|result: 4") == after
+}
+
 // Skipping it along with the rest of the record would lose an entry.
 expect outline(each("dn: O=a", "ref: x", "search: 2", "cn: x") + "|# x|dn: O=b")
   .ends_with("(late_dn)")
@@ -81,4 +97,4 @@ expect outline("dn: O=a|changetype:" + each(" modify", " modrdn", " delete", " a
   == "O=a (change)"
 
 expect outline("SEARCH: 2|Result:" + each(" 4 Size limit exceeded", " 10", " 04", " 0x", "", "< 0"))
-  == "(incomplete)"
+  == "(failed_search)"

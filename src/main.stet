@@ -132,7 +132,7 @@ fn unfold(edit input: io.Reader, edit line: List<u8>) -> Int {
 fn read_lines(
   take input: io.Reader,
   is_ldif: Bool,
-  handle: fn([u8], Int) fails reading.Error | ldif.Mistake | NotAName,
+  handle: fn([u8], Int) fails reading.Error | ldif.Error | NotAName,
 ) -> Int {
   var lines_read = 0, bad_lines = 0
   while input.read_line() is some(start) {
@@ -151,7 +151,7 @@ fn read_lines(
     handle(line, number) catch e {
       reason = match e {
         reading.Error(error) => error.describe()
-        ldif.Mistake(mistake) => mistake.message
+        ldif.Error(error) => error.mistake.message
         NotAName(value) => value.describe()
       }
 
@@ -168,7 +168,7 @@ fn read_lines(
 fn each_line(
   file: Path?,
   is_ldif: Bool,
-  handle: fn([u8], Int) fails reading.Error | ldif.Mistake | NotAName,
+  handle: fn([u8], Int) fails reading.Error | ldif.Error | NotAName,
 ) -> Int {
   {
     source = Source.open(file)
@@ -219,7 +219,7 @@ fn each_name(
   })
 
   export.finish() catch e {
-    complain("line {e.line_number}: {ldif.more_pages}")
+    complain("line {e.line_number}: {e.mistake.message}")
     bad_lines += 1
   }
 
