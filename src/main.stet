@@ -1,4 +1,4 @@
-// The command line. Only this module reads files or prints.
+// The commands. Only this module prints an answer.
 import cli
 import io
 import system
@@ -10,7 +10,9 @@ import ./moves { Move, Preview }
 import ./names { Name }
 import ./reading
 import ./references { NotAName, References }
+import ./refusals { BadLines, Refusal, complain }
 import ./reports
+import ./sources
 import ./symbols
 import ./writing
 
@@ -51,9 +53,6 @@ Destination is cli.Cli { into as "--into PARENT", to as "--to NAME" }
 
 data Answer { output: Text, exit_code: u8 = 0 }
 
-// The input can't be used, so nothing is printed but the message.
-data Refusal { message: Text }
-
 const exit_no: u8 = 1
 const exit_refused: u8 = 2
 const exit_output_lost: u8 = 3
@@ -71,11 +70,7 @@ spec fn is_all_read() -> Bool {
 }
 
 // The input hasn't been found to lack a page, or to have changed.
-spec fn is_whole() -> Bool {
-  ldif.Reader.finish never failed and Source.check_unchanged never failed
-}
-
-fn complain(message: Str) { io.print_error("untangle: {message}") }
+spec fn is_whole() -> Bool { ldif.Reader.finish never failed and sources.is_unchanged() }
 
 fn read_argument<T: Owned>(argument: Str, read: fn([u8]) -> T fails reading.Error) -> T {
   text = system.raw_name_bytes(argument)
@@ -88,32 +83,6 @@ fn read_argument<T: Owned>(argument: Str, read: fn([u8]) -> T fails reading.Erro
 }
 
 fn name_argument(argument: Str) -> Name { read_argument(argument, reading.read_name) }
-
-// `file` is none for a standard input that's a stream. `opened` is its state before any read.
-type Source { file: io.File?, opened: io.Stat? }
-
-fn Source.open(path: Path?) -> Source {
-  file: io.File? = if path is some(named) { io.open(named) } else { io.open_stdin() }
-  opened = file?.stat()
-  Source { file, opened }
-}
-
-fn Source.reader(self) -> io.Reader {
-  if @file is some(file) { file.reader() } else { io.stdin() }
-}
-
-// What was read from a file that has changed may be pieces of two versions. A pipe's time changes
-// with every write, and that does no harm.
-fn Source.check_unchanged(self) {
-  if @file is some(file) and @opened is some(opened) and opened.kind is :file {
-    now = file.stat()
-    if now.size != opened.size or now.modified != opened.modified {
-      fail Refusal {
-        message: "\"{symbols.visible(file.name)}\": it changed while it was being read",
-      }
-    }
-  }
-}
 
 // Adds the lines that continue an export's `line` to it, and returns how many there were.
 fn unfold(edit input: io.Reader, edit line: List<u8>) -> Int {
@@ -128,67 +97,41 @@ fn unfold(edit input: io.Reader, edit line: List<u8>) -> Int {
 }
 
 // Passes on each line of a list that isn't blank, or each unfolded line of an export, with its
-// number. It reports every line that `handle` refuses, and returns how many there were.
-fn read_lines(
-  take input: io.Reader,
-  is_ldif: Bool,
-  handle: fn([u8], Int) fails reading.Error | ldif.Error | NotAName,
-) -> Int {
-  var lines_read = 0, bad_lines = 0
-  while input.read_line() is some(start) {
-    // Any refusal so far has been counted.
-    invariant bad_lines >= 0 and (bad_lines > 0 or is_all_read())
-
-    var line = start
-    lines_read += 1
-    number = lines_read
-    if is_ldif {
-      lines_read += unfold(edit input, edit line)
-    } else if line.trim().is_empty() {
-      continue
-    }
-
-    handle(line, number) catch e {
-      reason = match e {
-        reading.Error(error) => error.describe()
-        ldif.Error(error) => error.mistake.message
-        NotAName(value) => value.describe()
-      }
-
-      hint = if not is_ldif and line.lower_ascii().starts_with("dn:") { ldif_hint } else { "" }
-      complain("line {number}: {reason}{hint}")
-      bad_lines += 1
-    }
-  }
-
-  bad_lines
-}
-
-// Calls `read_lines` on the file, or on standard input if there's none.
+// number. It reports every line that `handle` refuses.
 fn each_line(
   file: Path?,
   is_ldif: Bool,
   handle: fn([u8], Int) fails reading.Error | ldif.Error | NotAName,
-) -> Int {
-  {
-    source = Source.open(file)
-    bad_lines = read_lines(source.reader(), is_ldif, handle) catch e {
-      source.check_unchanged()  // A read fails if the file has become shorter.
-      fail e
+) -> BadLines {
+  var lines_read = 0, bad_lines = BadLines.new()
+  sources.with_reader(file, (edit input) => {
+    while input.read_line() is some(start) {
+      // Any refusal so far has been counted.
+      invariant bad_lines.count > 0 or is_all_read()
+
+      var line = start
+      lines_read += 1
+      number = lines_read
+      if is_ldif {
+        lines_read += unfold(edit input, edit line)
+      } else if line.trim().is_empty() {
+        continue
+      }
+
+      handle(line, number) catch e {
+        reason = match e {
+          reading.Error(error) => error.describe()
+          ldif.Error(error) => error.mistake.message
+          NotAName(value) => value.describe()
+        }
+
+        hint = if not is_ldif and line.lower_ascii().starts_with("dn:") { ldif_hint } else { "" }
+        bad_lines.report(number, reason + hint)
+      }
     }
+  })
 
-    source.check_unchanged()
-    bad_lines
-  } catch io.Error(e) {
-    fail Refusal { message: "{e}" }
-  }
-}
-
-// An answer that left a line out could be wrong.
-fn refuse_if_any(bad_lines: Int) {
-  if bad_lines > 0 {
-    fail Refusal { message: "{bad_lines.with_noun("line", "lines")} couldn't be read" }
-  }
+  bad_lines
 }
 
 // A list's line and an export's `dn` are both read here, so the same rules hold for them.
@@ -218,12 +161,8 @@ fn each_name(
     }
   })
 
-  export.finish() catch e {
-    complain("line {e.line_number}: {e.mistake.message}")
-    bad_lines += 1
-  }
-
-  refuse_if_any(bad_lines)
+  export.finish() catch e { bad_lines.report(e.line_number, e.mistake.message) }
+  bad_lines.refuse_if_any()
 }
 
 fn read_directory(file: Path?, is_ldif: Bool) -> Directory {
@@ -268,7 +207,7 @@ fn convert_each(arguments: [Text], to: Form) -> Answer {
       output.add("{convert(line, to)}\n")
     })
 
-    refuse_if_any(bad_lines)
+    bad_lines.refuse_if_any()
   }
 
   Answer { output }
