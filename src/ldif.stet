@@ -1,6 +1,7 @@
 // Reads an export in LDIF, the format of RFC 2849.
 import codec
 import ./names { Attribute }
+import ./sources { Source }
 
 pub table Mistake | message: Str {
   bad_line        | "expected ATTRIBUTE: TEXT, ATTRIBUTE:: BASE64 or ATTRIBUTE:< URL"
@@ -25,6 +26,20 @@ pub data Field { attribute: List<u8>, kind: Text, value: List<u8>? }
 // An entry is its `dn`, decoded but not yet read as a name, and then its other fields.
 pub type Item = dn(List<u8>) | field(Field)
 
+// Returns the next line, with its continuations joined to it, and the number of its start.
+pub fn next_unfolded_line(edit source: Source) -> (List<u8>, Int)? {
+  var line = try source.next_line()
+  number = source.lines_read
+  while not line.is_empty() and source.next_starts_with(' ') {
+    invariant Source.check_unchanged never failed
+
+    continuation = source.next_line() else panic("a line has begun")
+    line.extend(continuation[1..])
+  }
+
+  (line, number)
+}
+
 type Record = entry | search | referral
 
 pub type Reader {
@@ -34,8 +49,8 @@ pub type Reader {
 
 pub fn Reader.new() -> Reader { Reader {} }
 
-// Reads the next line, with its continuations joined to it. Returns none if it's no part of an
-// entry. Reading can go on after a failure, to find the other bad lines.
+// Reads the next unfolded line. Returns none if it's no part of an entry. Reading can go on after a
+// failure, to find the other bad lines.
 pub fn Reader.read(edit self, line: [u8], number: Int) -> Item? {
   // What may be several lines is never read, or skipped, as one.
   claim if line.has('\r') { fails }

@@ -5,6 +5,7 @@ import sim
 import unicode
 import server/scenarios { CommandResult, run_command, start_command, write_file }
 import ./export_model { Export, Searches }
+import ./ldif
 import ./order_model { Siblings }
 import ./ticket_model { Outcome, Ticket }
 
