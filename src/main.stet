@@ -71,30 +71,30 @@ fn input_of(file: cli.FileOrDash?, format: Format) -> Input {
   if format.ldif { :export(file?.path()) } else { :list(file?.path()) }
 }
 
-type Form = name | path | short_path
+type Conversion = to_name | to_path | to_short_path
 
-fn convert(text: [u8], to: Form) -> Text {
-  match to {
-    :path => writing.write_path(reading.read_name(text))
-    :short_path => writing.write_shortened(reading.read_name(text))
-    :name => writing.write_name(reading.read_any_path(text))
+fn convert(text: [u8], conversion: Conversion) -> Text {
+  match conversion {
+    :to_name => writing.write_name(reading.read_any_path(text))
+    :to_path => writing.write_path(reading.read_name(text))
+    :to_short_path => writing.write_shortened(reading.read_name(text))
   }
 }
 
-fn convert_each(arguments: [Text], to: Form) -> Answer {
+fn convert_each(arguments: [Text], conversion: Conversion) -> Answer {
   claim if succeeds { is_all_read() }
-  claim if to is not :name { reading.read_any_path never called }
-  claim if to is not :short_path { writing.write_shortened never called }
+  claim if conversion is not :to_name { reading.read_any_path never called }
+  claim if conversion is not :to_short_path { writing.write_shortened never called }
 
   var output = ""
   for argument in arguments {
-    output.add("{read_argument(argument, text => convert(text, to))}\n")
+    output.add("{read_argument(argument, text => convert(text, conversion))}\n")
   }
 
   if arguments.is_empty() {
     inputs.each_nonblank_line(none, (line, _) => {
       reading.check_one_cell(line)
-      output.add("{convert(line, to)}\n")
+      output.add("{convert(line, conversion)}\n")
     })
   }
 
@@ -166,8 +166,9 @@ fn run(command: Command) -> Answer {
 
   match command {
     :explain(name) => Answer { output: explaining.explain(name_argument(name)) }
-    :to_path(names, style) => convert_each(names, if style.short { :short_path } else { :path })
-    :to_name(paths) => convert_each(paths, :name)
+    :to_path(names, style) =>
+      convert_each(names, if style.short { :to_short_path } else { :to_path })
+    :to_name(paths) => convert_each(paths, :to_name)
     :same(first, second) =>
       verdict(matching.is_same(name_argument(first), name_argument(second)), "the same")
     :under(name, container) =>
