@@ -1,5 +1,5 @@
 // Says when two names mean the same entry, without regard to keys, and shows that their keys are
-// equal exactly then. None of this is built into the program.
+// equal exactly then. It also shows how keys sort. None of this is built into the program.
 part of matching
 
 pub proof fn same_exactly_when_alike(first: Name, second: Name) {
@@ -15,6 +15,26 @@ pub proof fn same_exactly_when_alike(first: Name, second: Name) {
   } by {
     keys_tell_components_apart(first[i], second[i])
   }
+}
+
+// The order of the parts that a plus sign joins never changes which entry a name means.
+pub proof fn order_of_parts_is_ignored(first: Name, second: Name) {
+  require first.size == second.size
+  require every i in 0..first.size { is_permutation(first[i], second[i]) }
+
+  claim is_same(first, second)
+
+  prove every i in 0..first.size { key(first[i]) == key(second[i]) } by {
+    same_parts_same_key(first[i], second[i])
+  }
+}
+
+proof fn same_parts_same_key(first: Component, second: Component) {
+  require is_permutation(first, second)
+
+  claim key(first) == key(second)
+
+  same_members_sorted(key(first), key(second), (a, b) => a < b)
 }
 
 // This also says what `is_within` and `is_under` mean by equal keys.
@@ -138,11 +158,53 @@ proof fn value_keys_agree(first: Value, second: Value) {
   claim (value_key(first) == value_key(second)) == values_match(first, second)
 }
 
-// The value's key starts at the first = or #.
+// A part's key splits at its first space, since no attribute has one.
 proof fn splits_one_way(attribute: [u8], value: [u8], other_attribute: [u8], other_value: [u8]) {
-  require every byte in attribute + other_attribute { byte is not '=' | '#' }
-  require value.first() is some('=' | '#'), other_value.first() is some('=' | '#')
+  require every byte in attribute + other_attribute { byte != ' ' }
 
-  claim (attribute + value == other_attribute + other_value)
+  claim (attribute + [' '] + value == other_attribute + [' '] + other_value)
     == (attribute == other_attribute and value == other_value)
+}
+
+// Keys put the parts of a component, and the siblings of a tree, in order.
+pub proof fn keys_sort_by_attribute_then_value(first: Part, second: Part) {
+  claim (part_key(first) < part_key(second))
+    == if is_same_attribute(first.attribute, second.attribute) {
+      value_key(first.value) < value_key(second.value)
+    } else {
+      attribute_key(first.attribute) < attribute_key(second.attribute)
+    }
+
+  space_sorts_first(
+    attribute_key(first.attribute),
+    value_key(first.value),
+    attribute_key(second.attribute),
+    value_key(second.value),
+  )
+}
+
+proof fn space_sorts_first(attribute: [u8], value: [u8], other_attribute: [u8], other_value: [u8]) {
+  require every byte in attribute + other_attribute { byte > ' ' }
+
+  spec joined = attribute + [' '] + value
+  spec other = other_attribute + [' '] + other_value
+  claim joined.less(other)
+    == if attribute == other_attribute {
+      value.less(other_value)
+    } else {
+      attribute.less(other_attribute)
+    }
+
+  spec shorter = min(attribute.size, other_attribute.size)
+  if attribute == other_attribute {
+    // The values decide.
+    less_past(joined, other, shorter + 1)
+  } else if attribute[..shorter] == other_attribute[..shorter] {
+    // The shorter attribute's space meets a byte of the longer one.
+    less_past(attribute, other_attribute, shorter)
+    less_past(joined, other, shorter)
+  } else {
+    less_before(attribute, other_attribute, shorter)
+    less_before(joined, other, shorter)
+  }
 }

@@ -7,7 +7,8 @@ import ./ber
 import ./names { Attribute, Component, Name, Part, Value }
 import ./symbols { is_invisible }
 
-// Two components name the same level exactly when their keys are equal.
+// Two components name the same level exactly when their keys are equal. Keys also put siblings in
+// order. The proofs about them are in likeness.stet.
 pub type Key = List<Text>
 
 // The keys of a name's components. Two names mean the same entry exactly when these are equal.
@@ -55,71 +56,9 @@ pub fn key(component: Component) -> Key {
   keys
 }
 
-// The order of the parts that a plus sign joins never changes which entry a name means.
-pub proof fn order_of_parts_is_ignored(first: Name, second: Name) {
-  require first.size == second.size
-  require every i in 0..first.size { is_permutation(first[i], second[i]) }
-
-  claim is_same(first, second)
-
-  prove every i in 0..first.size { key(first[i]) == key(second[i]) } by {
-    same_parts_same_key(first[i], second[i])
-  }
-}
-
-proof fn same_parts_same_key(first: Component, second: Component) {
-  require is_permutation(first, second)
-
-  claim key(first) == key(second)
-
-  same_members_sorted(key(first), key(second), (a, b) => a < b)
-}
-
-// Keys put the parts of a component, and the siblings of a tree, in order.
-pub proof fn keys_sort_by_attribute_then_value(first: Part, second: Part) {
-  claim (part_key(first) < part_key(second))
-    == if is_same_attribute(first.attribute, second.attribute) {
-      value_key(first.value) < value_key(second.value)
-    } else {
-      attribute_key(first.attribute) < attribute_key(second.attribute)
-    }
-
-  space_sorts_first(
-    attribute_key(first.attribute),
-    value_key(first.value),
-    attribute_key(second.attribute),
-    value_key(second.value),
-  )
-}
-
-proof fn space_sorts_first(attribute: [u8], value: [u8], other_attribute: [u8], other_value: [u8]) {
-  require every byte in attribute + other_attribute { byte > ' ' }
-
-  spec joined = attribute + [' '] + value
-  spec other = other_attribute + [' '] + other_value
-  claim joined.less(other)
-    == if attribute == other_attribute {
-      value.less(other_value)
-    } else {
-      attribute.less(other_attribute)
-    }
-
-  spec shorter = min(attribute.size, other_attribute.size)
-  if attribute == other_attribute {
-    // The values decide.
-    less_past(joined, other, shorter + 1)
-  } else if attribute[..shorter] == other_attribute[..shorter] {
-    // The shorter attribute's space meets a byte of the longer one.
-    less_past(attribute, other_attribute, shorter)
-    less_past(joined, other, shorter)
-  } else {
-    less_before(attribute, other_attribute, shorter)
-    less_before(joined, other, shorter)
-  }
-}
-
-// A space sorts before anything in an attribute. So the key can't be taken apart in two ways, and
-// an attribute comes before any longer one that begins with it.
+// The key of `commonName=Pat` is `cn =pat`. A space sorts before anything in an attribute. So the
+// key can't be taken apart in two ways, and an attribute comes before any longer one that begins
+// with it.
 fn part_key(part: Part) -> Text { attribute_key(part.attribute) + " " + value_key(part.value) }
 
 pub fn is_same_attribute(first: Attribute, second: Attribute) -> Bool {
@@ -160,6 +99,8 @@ table short_name(spelling: Str) -> Str? {
   else                                      => none
 }
 
+// The first character keeps a binary value from matching any text. It also puts binary values
+// first, since `#` sorts before `=`.
 fn value_key(value: Value) -> Text {
   match value {
     :text(text) => "={fold(text)}"
