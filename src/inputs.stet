@@ -18,7 +18,6 @@ const ldif_hint = ". If this is an LDIF export, use --ldif with tree, duplicates
 pub spec fn is_all_read() -> Bool {
   reading.check_one_cell never failed
     and reading.read_name never failed
-    and reading.read_path never failed
     and reading.read_any_path never failed
     and ldif.Reader.read never failed
     and References.add never failed

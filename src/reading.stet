@@ -33,13 +33,16 @@ pub fn Error.describe(self) -> Text {
   if @place.is_empty() { @mistake.message } else { "at '{@place}': {@mistake.message}" }
 }
 
-// RFC 4514 allows a bare tab or line break in a value, but then the next column or the next line
-// would pass for more of the name.
 pub fn check_one_cell(text: [u8]) {
   claim fails == (text.has('\t') or symbols.has_line_break(text))
 
-  if text.has('\t') { fail Error { mistake: :tab } }
-  if symbols.has_line_break(text) { fail Error { mistake: :line_break } }
+  if why_not_one_cell(text) is some(mistake) { fail Error { mistake } }
+}
+
+// RFC 4514 allows a bare tab or line break in a value, but then the next column or the next line
+// would pass for more of the name.
+fn why_not_one_cell(text: [u8]) -> Mistake? {
+  if text.has('\t') { :tab } else if symbols.has_line_break(text) { :line_break } else { none }
 }
 
 // Reads either notation. No attribute starts with a slash, so they can't be confused.
@@ -75,44 +78,37 @@ pub fn read_name(text: [u8]) -> Name {
     :path => read_components(written[1..], notation)
     :distinguished => read_components(written, notation).reversed()
   } catch mistake {
-    fail Error { mistake, place: symbols.visible(first_bad_part(text, notation)) }
+    fail Error { mistake, place: first_bad_part(text, notation) }
   }
 }
 
-// Returns the part just as it was written, which its symbols alone don't tell.
-fn first_bad_part(text: [u8], notation: Notation) -> [u8] {
-  written = symbols.read(text) catch _ { panic("the text has been decoded once already") }
-  parts = written.split_where(symbol => symbol == :bare('+') or symbol == :bare(notation.separator))
-  var start = 0
-  for index, part in parts {
-    // What comes before a path's first slash isn't a part.
-    if index > 0 or notation is :distinguished {
-      _ = read_part(part, notation) catch _ { return trimmed_source(text, start, part) }
-    }
+fn first_bad_part(text: [u8], notation: Notation) -> Text {
+  // What comes before a path's first slash isn't a part.
+  parts = if notation is :path { text[text.find_or_end('/') + 1..] } else { text }
+  first_bad_piece(parts, ['+', notation.separator], part => read_part(part, notation))
+}
 
-    start += part.size + 1
+// Returns the first piece that `read` refuses, just as it was written, which its symbols alone
+// don't tell. It's safe to print.
+fn first_bad_piece<T: Owned>(
+  text: [u8],
+  separators: [u8],
+  read: fn([Symbol]) -> T fails Mistake,
+) -> Text {
+  written = symbols.read(text) catch _ { panic("the text has been decoded once already") }
+  var start = 0
+  for piece in written.split_where(symbol => symbol is :bare(byte) and separators.has(byte)) {
+    _ = read(piece) catch _ { return symbols.visible(trimmed_source(text, start, piece)) }
+    start += piece.size + 1
   }
 
-  panic("a part was refused")
+  panic("a piece was refused")
 }
 
 // Returns the text of `piece`, whose first symbol is number `start`, without the spaces around it.
 fn trimmed_source(text: [u8], start: Int, piece: [Symbol]) -> [u8] {
   first = start + (piece.find_where(symbol => symbol != :bare(' ')) else 0)
   symbols.source(text, first, first + trim(piece).size)
-}
-
-// Reads only a path. Without its first slash, `DC=com/DC=example` would be one component of a name.
-pub fn read_path(text: [u8]) -> Name {
-  claim every name: Name {
-    if levels.is_path(text) and grammar.means(text, name) { succeeds and result == name }
-  }
-
-  claim if succeeds { levels.is_path(text) and grammar.means(text, result) }
-
-  if not text.trim_start_chars(" ").starts_with("/") { fail Error { mistake: :not_a_path } }
-
-  read_name(text)
 }
 
 // Reads a path or a short path. No domain starts with a slash, so they can't be confused.
@@ -130,7 +126,20 @@ pub fn read_any_path(text: [u8]) -> Name {
       or any path: ShortPath { grammar.means_short(text, path) and result == path.name() }
   }
 
-  if read_short_path(text) is some(path) { path.name() } else { read_path(text) }
+  if read_short_path(text) is some(path) { path.name() } else { read_full_path(text) }
+}
+
+// Without its first slash, `DC=com/DC=example` would be one component of a name.
+fn read_full_path(text: [u8]) -> Name {
+  claim every name: Name {
+    if levels.is_path(text) and grammar.means(text, name) { succeeds and result == name }
+  }
+
+  claim if succeeds { levels.is_path(text) and grammar.means(text, result) }
+
+  if not text.trim_start_chars(" ").starts_with("/") { fail Error { mistake: :not_a_path } }
+
+  read_name(text)
 }
 
 // Returns none if the text doesn't start with a domain.
@@ -147,7 +156,7 @@ fn read_short_path(text: [u8]) -> ShortPath? {
   rest = after_slash else fail Error { mistake: :no_slash }
   written = read_symbols(rest)
   inner = read_levels(written) catch mistake {
-    fail Error { mistake, place: symbols.visible(first_bad_level(rest)) }
+    fail Error { mistake, place: first_bad_piece(rest, ['/'], read_level) }
   }
 
   ShortPath { domain, levels: inner }
@@ -192,18 +201,6 @@ fn read_level(written: [Symbol]) -> Level {
   :implied(read_value(value, :path))
 }
 
-// Returns the level just as it was written.
-fn first_bad_level(text: [u8]) -> [u8] {
-  written = symbols.read(text) catch _ { panic("the text has been decoded once already") }
-  var start = 0
-  for level in split(written, '/') {
-    _ = read_level(level) catch _ { return trimmed_source(text, start, level) }
-    start += level.size + 1
-  }
-
-  panic("a level was refused")
-}
-
 // Returns the name, if the whole text is a distinguished name. This is for text that needn't be
 // one.
 pub fn as_distinguished(text: [u8]) -> Name? {
@@ -213,7 +210,8 @@ pub fn as_distinguished(text: [u8]) -> Name? {
 
   claim if result is some(name) { grammar.is_distinguished(text, name) }
 
-  if text.has('\t') or symbols.has_line_break(text) { return none }
+  // This isn't a refusal, which is what the claims take any failure of `check_one_cell` for.
+  if why_not_one_cell(text) is not none { return none }
 
   written = trim(symbols.read(text) catch _ { return none })
   proof if symbols.decoded(text) is some(whole) { levels.starts_alike(text, whole) }

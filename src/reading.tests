@@ -84,11 +84,11 @@ test "a mistake's place is the first bad part, just as it was written" (value: T
 }
 
 test "a path starts at the outermost container, and only a bare slash is a level" {
-  expect read_path(each(`/OU=A\/B/CN=Doe, Pat <x>;`, ` / OU = "A/B" / CN=Doe\, Pat <x>; `))
+  expect read_full_path(each(`/OU=A\/B/CN=Doe, Pat <x>;`, ` / OU = "A/B" / CN=Doe\, Pat <x>; `))
     == [[part("OU", "A/B")], [part("CN", "Doe, Pat <x>;")]]
 }
 
-expect read_path(each("DC=com/DC=example", "", "\t/DC=com")) fails Error {
+expect read_full_path(each("DC=com/DC=example", "", "\t/DC=com")) fails Error {
   mistake: :not_a_path,
   ..,
 }
@@ -143,7 +143,7 @@ test "a short path means what the path with its attributes does" {
     ("example.org/a.b", "/OU=example.org/CN=a.b"),
   ])
 
-  expect read_any_path(" 1.Ex-2.com/{short}") == read_path("/DC=com/DC=Ex-2/DC=1{path}")
+  expect read_any_path(" 1.Ex-2.com/{short}") == read_full_path("/DC=com/DC=Ex-2/DC=1{path}")
 }
 
 test "a short path's bad level is refused, and shown as it was written" {

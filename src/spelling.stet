@@ -18,7 +18,8 @@ pub fn reads_back(name: Name) -> Bool {
     and not path.has('\t')
     and reading.read_name(text) == name
     and reading.read_name(path) == name
-    and reading.read_path(path) == name
+    and path.starts_with("/")
+    and reading.read_any_path(path) == name
 }
 
 // So does a short path, though an attribute that it leaves out may come back in another spelling.
