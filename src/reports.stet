@@ -1,7 +1,8 @@
 // The text that the commands print about a list of names.
 import ./directory { Directory, Id }
-import ./moves { Collision, Preview }
-import ./references { References, Update }
+import ./moves { Collision, Move, Preview, Rename }
+import ./names { Name }
+import ./references { Bystander, References, Update }
 import ./writing { write_name, write_path, write_path_component }
 
 // Lists each entry that has more than one line, with the ways that it was written.
@@ -40,63 +41,51 @@ pub fn tree(directory: Directory) -> Text {
 
 // Only an export has references.
 pub fn move(preview: Preview, collisions: [Collision], references: read References?) -> Text {
-  var output = "{preview.renames.size.with_noun("name is", "names are")} affected:\n"
-  for rename in preview.renames {
-    label = "  line {rename.line.number}:"
-    output.add("{label} {rename.line.text}\n")
-    output.add("{"->".pad_start(label.size)} {write_name(rename.after)}\n")
-  }
-
+  var output = ""
+  add_renames(edit output, preview.renames)
   if references is some(found) { add_updates(edit output, found.affected) }
-
-  output.add(
-    if collisions.is_empty() {
-      "No collisions.\n"
-    } else {
-      "{collisions.size.with_noun("collision", "collisions")}:\n"
-    }
-  )
-  for collision in collisions {
-    output.add("  {write_name(preview.moved_name(collision))}\n")
-    output.add("    would land on {describe_entry(preview.staying, collision.occupant)}\n")
-  }
-
-  if preview.unknown_parent() is some(parent) {
-    output.add(
-      "The list has nothing at {write_name(parent)}. Check that it exists, and what it holds.\n"
-    )
-  }
-
-  if preview.move.parent_left_for_top() is some(parent) {
-    output.add("The new name has no container, so the branch would leave {write_name(parent)}. ")
-    output.add("Check that --to is the whole name.\n")
-  }
-
+  add_collisions(edit output, preview, collisions)
+  warn_of_unknown_parent(edit output, preview)
+  warn_of_move_to_top(edit output, preview.move)
   if references is some(found) {
-    for bystander in found.inherited(preview.renames) {
-      line = bystander.line
-      output.add(
-        "Line {line.number} already refers to {line.text}, which would be a moved entry.\n"
-      )
-    }
+    warn_of_inherited(edit output, found.inherited(preview.renames))
   }
 
   output
 }
 
+fn add_renames(edit output: Text, renames: [Rename]) {
+  output.add("{renames.size.with_noun("name is", "names are")} affected:\n")
+  for rename in renames {
+    add_change(edit output, rename.line.number, rename.line.text, rename.after)
+  }
+}
+
 fn add_updates(edit output: Text, updates: [Update]) {
-  output.add(
-    if updates.is_empty() {
-      "No references are affected.\n"
-    } else {
-      "{updates.size.with_noun("reference is", "references are")} affected:\n"
-    }
-  )
+  if updates.is_empty() { return output.add("No references are affected.\n") }
+
+  output.add("{updates.size.with_noun("reference is", "references are")} affected:\n")
   for update in updates {
-    label = "  line {update.line.number}:"
-    output.add("{label} {update.attribute}: {update.line.text}\n")
-    output.add("{"in".pad_start(label.size)} {update.holder}\n")
-    output.add("{"->".pad_start(label.size)} {write_name(update.after)}\n")
+    field = "{update.attribute}: {update.line.text}"
+    add_change(edit output, update.line.number, field, update.after, holder: update.holder)
+  }
+}
+
+// Lines up the holder and the new name under the text that's there now.
+fn add_change(edit output: Text, number: Int, text: Str, after: Name, holder: Str? = none) {
+  label = "  line {number}:"
+  output.add("{label} {text}\n")
+  if holder is some(entry) { output.add("{"in".pad_start(label.size)} {entry}\n") }
+  output.add("{"->".pad_start(label.size)} {write_name(after)}\n")
+}
+
+fn add_collisions(edit output: Text, preview: Preview, collisions: [Collision]) {
+  if collisions.is_empty() { return output.add("No collisions.\n") }
+
+  output.add("{collisions.size.with_noun("collision", "collisions")}:\n")
+  for collision in collisions {
+    output.add("  {write_name(preview.moved_name(collision))}\n")
+    output.add("    would land on {describe_entry(preview.staying, collision.occupant)}\n")
   }
 }
 
@@ -104,4 +93,23 @@ fn describe_entry(directory: Directory, id: Id) -> Text {
   if directory.entry(id).lines.first() is some(line) { return "line {line.number}: {line.text}" }
 
   "a container of other names: {write_name(directory.name(id))}"
+}
+
+fn warn_of_unknown_parent(edit output: Text, preview: Preview) {
+  parent = preview.unknown_parent() else return
+  output.add("The list has nothing at {write_name(parent)}. ")
+  output.add("Check that it exists, and what it holds.\n")
+}
+
+fn warn_of_move_to_top(edit output: Text, proposed: Move) {
+  parent = proposed.parent_left_for_top() else return
+  output.add("The new name has no container, so the branch would leave {write_name(parent)}. ")
+  output.add("Check that --to is the whole name.\n")
+}
+
+fn warn_of_inherited(edit output: Text, inherited: [Bystander]) {
+  for bystander in inherited {
+    line = bystander.line
+    output.add("Line {line.number} already refers to {line.text}, which would be a moved entry.\n")
+  }
 }
