@@ -110,8 +110,9 @@ pub fn each_nonblank_line(path: Path?, handle: fn([u8], Int) fails reading.Error
     if line.trim().is_empty() { continue }
 
     handle(line, source.lines_read) catch e {
-      hint = if line.lower_ascii().starts_with("dn:") { ldif_hint } else { "" }
-      bad_lines.report(source.lines_read, e.describe() + hint)
+      var reason = e.describe()
+      if line.lower_ascii().starts_with("dn:") { reason.add(ldif_hint) }
+      bad_lines.report(source.lines_read, reason)
     }
   }
 

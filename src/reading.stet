@@ -36,14 +36,14 @@ pub fn Error.describe(self) -> Text {
 pub fn check_one_cell(text: [u8]) {
   claim fails == (text.has('\t') or symbols.has_line_break(text))
 
-  if why_not_one_cell(text) is some(mistake) { fail Error { mistake } }
+  if not is_one_cell(text) {
+    fail Error { mistake: if text.has('\t') { :tab } else { :line_break } }
+  }
 }
 
 // RFC 4514 allows a bare tab or line break in a value, but then the next column or the next line
-// would pass for more of the name.
-fn why_not_one_cell(text: [u8]) -> Mistake? {
-  if text.has('\t') { :tab } else if symbols.has_line_break(text) { :line_break } else { none }
-}
+// would pass for more of the name. Returning the mistake here makes the scan of every name slower.
+fn is_one_cell(text: [u8]) -> Bool { not text.has('\t') and not symbols.has_line_break(text) }
 
 // Reads either notation. No attribute starts with a slash, so they can't be confused.
 pub fn read_name(text: [u8]) -> Name {
@@ -85,19 +85,23 @@ pub fn read_name(text: [u8]) -> Name {
 fn first_bad_part(text: [u8], notation: Notation) -> Text {
   // What comes before a path's first slash isn't a part.
   parts = if notation is :path { text[text.find_or_end('/') + 1..] } else { text }
-  first_bad_piece(parts, ['+', notation.separator], part => read_part(part, notation))
+  first_bad_piece(
+    parts,
+    byte => byte == '+' or byte == notation.separator,
+    part => read_part(part, notation),
+  )
 }
 
 // Returns the first piece that `read` refuses, just as it was written, which its symbols alone
 // don't tell. It's safe to print.
 fn first_bad_piece<T: Owned>(
   text: [u8],
-  separators: [u8],
+  is_separator: fn(u8) -> Bool,
   read: fn([Symbol]) -> T fails Mistake,
 ) -> Text {
   written = symbols.read(text) catch _ { panic("the text has been decoded once already") }
   var start = 0
-  for piece in written.split_where(symbol => symbol is :bare(byte) and separators.has(byte)) {
+  for piece in written.split_where(symbol => symbol is :bare(byte) and is_separator(byte)) {
     _ = read(piece) catch _ { return symbols.visible(trimmed_source(text, start, piece)) }
     start += piece.size + 1
   }
@@ -156,7 +160,7 @@ fn read_short_path(text: [u8]) -> ShortPath? {
   rest = after_slash else fail Error { mistake: :no_slash }
   written = read_symbols(rest)
   inner = read_levels(written) catch mistake {
-    fail Error { mistake, place: first_bad_piece(rest, ['/'], read_level) }
+    fail Error { mistake, place: first_bad_piece(rest, byte => byte == '/', read_level) }
   }
 
   ShortPath { domain, levels: inner }
@@ -210,8 +214,8 @@ pub fn as_distinguished(text: [u8]) -> Name? {
 
   claim if result is some(name) { grammar.is_distinguished(text, name) }
 
-  // This isn't a refusal, which is what the claims take any failure of `check_one_cell` for.
-  if why_not_one_cell(text) is not none { return none }
+  // This can't call `check_one_cell`, since the claims count any failure of that as a refusal.
+  if not is_one_cell(text) { return none }
 
   written = trim(symbols.read(text) catch _ { return none })
   proof if symbols.decoded(text) is some(whole) { levels.starts_alike(text, whole) }
