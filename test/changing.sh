@@ -2,10 +2,7 @@
 # Runs the built program, $PROGRAM, on real files that change while it reads them, and on pipes.
 set -e
 set -u
-
-expect_equal() {
-  [ "$1" = "$2" ] || { echo "expected '$2', but got '$1'"; exit 1; }
-}
+. "$(dirname "$0")/helpers.sh"
 
 # Runs the command $1, and then $2 in the middle of its reading. The program can't get to the end of
 # the list before that, since its complaints fill the pipe. Prints the last of them.

@@ -2,10 +2,7 @@
 # Runs the built program, $PROGRAM, on a large export, and on one very long folded value.
 set -e
 set -u
-
-expect_equal() {
-  [ "$1" = "$2" ] || { echo "expected '$2', but got '$1'"; exit 1; }
-}
+. "$(dirname "$0")/helpers.sh"
 
 # 200,000 entries with ten attributes each. Half are in Sales, where everyone's manager is. The other
 # half each have a stale reference to a name that someone in Sales would get.

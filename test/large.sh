@@ -2,10 +2,7 @@
 # Runs the built program, $PROGRAM, on a long list and on a very deep name.
 set -e
 set -u
-
-expect_equal() {
-  [ "$1" = "$2" ] || { echo "expected '$2', but got '$1'"; exit 1; }
-}
+. "$(dirname "$0")/helpers.sh"
 
 # Each of 100,000 people is in both Sales and Field, in one of 100 teams.
 awk 'BEGIN {
@@ -32,17 +29,13 @@ expect_equal "$(tail -n 1 out)" '400,000 names for 200,000 entries.'
 "$PROGRAM" tree names > out
 expect_equal "$(grep -c '' out)" 200203
 
-code=0
-"$PROGRAM" move OU=Sales,DC=com names --to OU=Field,DC=com > out || code=$?
-expect_equal "$code" 1
+expect_exit 1 "$PROGRAM" move OU=Sales,DC=com names --to OU=Field,DC=com
 expect_equal "$(grep '^[0-9]' out)" '100,000 names are affected:
 100,101 collisions:'
 
 # With a second column, each line is reported and there's no answer.
 awk '{ print $0 "\tleaver" }' names > columns
-code=0
-"$PROGRAM" move OU=Sales,DC=com columns --to OU=Field,DC=com > out 2> err || code=$?
-expect_equal "$code" 2
+expect_exit 2 "$PROGRAM" move OU=Sales,DC=com columns --to OU=Field,DC=com
 expect_equal "$(cat out)" ''
 expect_equal "$(grep -c '^untangle: line [0-9]*: .* bare tab' err)" 200000
 
@@ -61,7 +54,5 @@ cmp domain out
 "$PROGRAM" tree deep > out
 expect_equal "$(grep -c '' out)" 4000
 
-code=0
-"$PROGRAM" move O=a deep --to O=b > out || code=$?
-expect_equal "$code" 1
+expect_exit 1 "$PROGRAM" move O=a deep --to O=b
 expect_equal "$(grep 'collisions' out)" '2,000 collisions:'
