@@ -2,7 +2,7 @@
 // It works out what a move says of those, and never uses the program's LDIF reader or references.
 // It also writes exports of paged searches, and says which are incomplete.
 import codec
-import ./ticket_model { Step, Style, Ticket }
+import ./report_model { Step, Style, Ticket }
 
 // A line is folded after every `width` bytes, even inside a character or an escape.
 type Width = Int where 1 <= it <= 90

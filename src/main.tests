@@ -7,7 +7,7 @@ import server/scenarios { CommandResult, run_command, start_command, write_file 
 import ./export_model { Export, Searches }
 import ./ldif
 import ./order_model { Siblings }
-import ./ticket_model { Outcome, Ticket }
+import ./report_model { Outcome, Ticket }
 
 const pat = `CN=Doe\, Pat,OU=Sales,DC=example,DC=com`
 const sales = "OU=Sales,DC=example,DC=com"

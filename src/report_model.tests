@@ -1,5 +1,6 @@
 // Makes up a move as a ticket might bring it, with awkward values in mixed spellings, and works out
-// each whole report. The model compares numbers, and never uses the program's matching or moves.
+// the whole report that each command should print. The model compares numbers, and never uses the
+// program's matching or moves.
 import codec
 import ./reading { read_name }
 import ./writing { write_name, write_path }

@@ -1,5 +1,5 @@
-// Compares the directory and moves with a plain model. In the model, an entry is a list of levels,
-// outermost first, and there are no spellings at all.
+// Compares a Directory and a Preview with a plain model, without running a command. In the model,
+// an entry is a list of levels, outermost first, and there are no spellings at all.
 import ./directory { Directory, Line }
 import ./moves { Move, Preview }
 import ./names { Name }
