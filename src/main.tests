@@ -1,6 +1,6 @@
 // These tests run the real main on a simulated machine.
 import codec
-import shlex
+import shlex { quote }
 import sim
 import unicode
 import server/scenarios { CommandResult, run_command, start_command, write_file }
@@ -26,6 +26,12 @@ const staff: [Str] = [
   `/DC=com/DC=example/OU=Field/uid=7+cn=LEE`,
 ]
 
+// The commands that read a list, or with --ldif an export.
+const list_commands: [Str] = ["duplicates", "tree", "move O=a --to O=b"]
+
+// Every command that reads lines of standard input.
+const line_commands: List<Str> = ["to-path", "to-path --short", "to-name"] + list_commands
+
 // Each place where the command line takes a name.
 const name_places: [Str] = [
   "explain NAME",
@@ -41,16 +47,10 @@ const name_places: [Str] = [
   "move O=a --into NAME",
 ]
 
-fn with_name(command: Str, name: Str) -> List<Str> {
-  command.words().map(word => if word == "NAME" { name } else { word })
-}
+fn with_name(command: Str, name: Str) -> Text { command.replace("NAME", quote(name)) }
 
 fn with_tool(scene: fn()) {
   scenarios.run(main, autostart: false, files: [("staff", lines(staff))], scene)
-}
-
-fn untangle(arguments: [Str], input: [u8] = []) -> CommandResult {
-  run_command(shlex.join(arguments), input)
 }
 
 fn lines(texts: [Str]) -> Text { texts.map(text => "{text}\n").join("") }
@@ -63,35 +63,39 @@ fn refuses(messages: [Str]) -> CommandResult {
   CommandResult { exit_code: 2, stderr: messages.map(message => "untangle: {message}\n").join("") }
 }
 
+fn refuses_line(number: Int, message: Str) -> CommandResult {
+  refuses(["line {number}: {message}", "1 line couldn't be read"])
+}
+
 test "names become paths, and paths become names" with scenarios {
   with_tool(() => {
-    expect untangle(["to-path", pat, "O=A/B"]) == prints([pat_path, `/O=A\/B`])
-    expect untangle(["to-name", pat_path]) == prints([pat])
-    expect untangle(["to-name", "DC=com/DC=example"])
+    expect run_command("to-path {quote(pat)} O=A/B") == prints([pat_path, `/O=A\/B`])
+    expect run_command("to-name {quote(pat_path)}") == prints([pat])
+    expect run_command("to-name DC=com/DC=example")
       == refuses(["'DC=com/DC=example': a path has to start with a slash"])
   })
 }
 
 test "with no operand, the lines of standard input are converted" with scenarios {
   with_tool(() => {
-    expect untangle(["to-path"], "\u{feff}{pat}\r\n \r\nO=a") == prints([pat_path, "/O=a"])
-    expect untangle(["to-name"], "{pat_path}\n") == prints([pat])
-    expect untangle(["to-name"], "") == prints([])
+    expect run_command("to-path", "\u{feff}{pat}\r\n \r\nO=a") == prints([pat_path, "/O=a"])
+    expect run_command("to-name", "{pat_path}\n") == prints([pat])
+    expect run_command("to-name", "") == prints([])
   })
 }
 
 test "even the shortest line is read or refused, and not skipped" with scenarios {
   with_tool(() => {
-    expect untangle(["to-path"], "O=\n") == prints(["/O="])
+    expect run_command("to-path", "O=\n") == prints(["/O="])
     for text in ["x", "#", "=", "/", "# O=a", "\u{a0}"] {
-      expect untangle(["to-path"], lines(["O=a", text])).exit_code == 2
+      expect run_command("to-path", lines(["O=a", text])).exit_code == 2
     }
   })
 }
 
 test "every bad line is reported, safely, and there's no answer" with scenarios {
   with_tool(() => {
-    expect untangle(["to-path"], lines([pat, "CN=Doe, Pat\u{1b}[2J", "", `CN=a\`])) == refuses([
+    expect run_command("to-path", lines([pat, "CN=Doe, Pat\u{1b}[2J", "", `CN=a\`])) == refuses([
       `line 2: at 'Pat\1B[2J': expected ATTRIBUTE=VALUE (a separator inside a value needs a backslash)`,
       `line 4: at '\': a backslash needs a special character or two hex digits after it`,
       "2 lines couldn't be read",
@@ -100,30 +104,30 @@ test "every bad line is reported, safely, and there's no answer" with scenarios 
 }
 
 test "no command answers around a bad line, wherever it is" with scenarios {
-  command = each("to-path", "to-path --short", "to-name", "duplicates", "tree", "move O=a --to O=b")
+  command = each(line_commands)
   with_tool(() => {
     for at in 0..=2 {
       var listed: List<Str> = ["/O=a/CN=x", "/O=c"]
       listed.insert(at, `/O="b`)
       expect run_command(command, listed.join("\r\n"))
-        == refuses(["line {at + 1}: a double quote is never closed", "1 line couldn't be read"])
+        == refuses_line(at + 1, "a double quote is never closed")
     }
   })
 }
 
 test "lines that end in CR alone are refused, and not read as one name" with scenarios {
   with_tool(() => {
-    expect untangle(["move", "O=a", "--to", "O=b"], "CN=1,O=a\rCN=1,O=b\rCN=2,O=a")
-      == refuses(["line 1: {has_line_break}", "1 line couldn't be read"])
+    expect run_command("move O=a --to O=b", "CN=1,O=a\rCN=1,O=b\rCN=2,O=a")
+      == refuses_line(1, has_line_break)
 
-    expect untangle(["to-path"], `CN=a\0Db` + "\r\n") == prints([`/CN=a\0Db`])
+    expect run_command("to-path", `CN=a\0Db` + "\r\n") == prints([`/CN=a\0Db`])
   })
 }
 
 // A shell gives such an argument for "$(grep Pat staff)" when two lines match.
 test "two names in one argument are refused, and not read as one" with scenarios {
   with_tool(() => {
-    expect untangle(["under", "CN=a,DC=org\nCN=b,DC=com", "DC=com"])
+    expect run_command("under 'CN=a,DC=org\nCN=b,DC=com' DC=com")
       == refuses([`'CN=a,DC=org\0ACN=b,DC=com': ` + has_line_break])
   })
 }
@@ -131,8 +135,7 @@ test "two names in one argument are refused, and not read as one" with scenarios
 test "Unicode's line separator can't hide a collision" with scenarios {
   with_tool(() => {
     listed = "CN=1,O=a\u{2028}CN=1,O=b\u{2028}CN=2,O=a"
-    expect untangle(["move", "O=a", "--to", "O=b"], listed)
-      == refuses(["line 1: {has_line_break}", "1 line couldn't be read"])
+    expect run_command("move O=a --to O=b", listed) == refuses_line(1, has_line_break)
   })
 }
 
@@ -150,42 +153,40 @@ test "no command takes a line break in any name, unless it's escaped" with scena
   broken = "/O=a{ending}b"
   with_tool(() => {
     for command in name_places {
-      expect untangle(with_name(command, broken), "O=a")
+      expect run_command(with_name(command, broken), "O=a")
         == refuses(["'/O=a{escaped}b': {has_line_break}"])
     }
 
     // In a list, an LF just ends the line.
-    for command in ["to-path", "to-name", "duplicates", "tree", "move O=a --to O=b"] {
+    for command in line_commands {
       if ending == "\n" { break }
-      expect run_command(command, lines(["/O=a", broken]))
-        == refuses(["line 2: {has_line_break}", "1 line couldn't be read"])
+      expect run_command(command, lines(["/O=a", broken])) == refuses_line(2, has_line_break)
     }
 
-    expect untangle(["to-name", "/O=a{escaped}b"]) == prints(["O=a{escaped}b"])
+    expect run_command("to-name '/O=a{escaped}b'") == prints(["O=a{escaped}b"])
   })
 }
 
 test "a remark in a second column can't hide a collision" with scenarios {
   with_tool(() => {
     write_file("staff.txt", "CN=Lee,OU=Sales,DC=com\nCN=Lee,OU=Field,DC=com\tleaver\n")
-    expect untangle(["move", "OU=Sales,DC=com", "staff.txt", "--to", "OU=Field,DC=com"])
-      == refuses(["line 2: {has_tab}", "1 line couldn't be read"])
+    expect run_command("move OU=Sales,DC=com staff.txt --to OU=Field,DC=com")
+      == refuses_line(2, has_tab)
   })
 }
 
 test "two names with a tab between them are refused, and not read as one" with scenarios {
   with_tool(() => {
-    expect untangle(["under", "CN=a,DC=org\tCN=b,DC=com", "DC=com"])
+    expect run_command("under 'CN=a,DC=org\tCN=b,DC=com' DC=com")
       == refuses([`'CN=a,DC=org\09CN=b,DC=com': ` + has_tab])
   })
 }
 
 test "a tab is refused between quotes, and at the end of a line" with scenarios {
   with_tool(() => {
-    expect untangle(["tree"], "CN=Lee,DC=com\nCN=\"Pat\tDoe\",DC=com\n")
-      == refuses(["line 2: {has_tab}", "1 line couldn't be read"])
-    expect untangle(["to-name"], "/DC=com/CN=Lee\t\r\n")
-      == refuses(["line 1: {has_tab}", "1 line couldn't be read"])
+    expect run_command("tree", "CN=Lee,DC=com\nCN=\"Pat\tDoe\",DC=com\n")
+      == refuses_line(2, has_tab)
+    expect run_command("to-name", "/DC=com/CN=Lee\t\r\n") == refuses_line(1, has_tab)
   })
 }
 
@@ -196,7 +197,7 @@ test "no argument is read with a tab in it, wherever the tab is" with scenarios 
     for command in name_places {
       for at in 0..=text.size {
         tabbed = "{text[..at]}\t{text[at..]}"
-        expect untangle(with_name(command, tabbed), "O=a")
+        expect run_command(with_name(command, tabbed), "O=a")
           == refuses(["'{symbols.visible(tabbed)}': {has_tab}"])
       }
     }
@@ -220,7 +221,7 @@ test "just the lines with a tab and some text are refused" (ticket: Ticket, tabs
   }
 
   input = listed.join("\n")
-  move = shlex.join(["move", ticket.text(ticket.from), "--to", "O=b"])
+  move = "move {quote(ticket.text(ticket.from))} --to O=b"
   with_tool(() => {
     for command in ["to-path", "to-path --short", "duplicates", "tree", move] {
       expect run_command(command, input)
@@ -235,9 +236,9 @@ test "just the lines with a tab and some text are refused" (ticket: Ticket, tabs
 
 test "an escaped tab is part of a value, and a line of spaces and tabs is blank" with scenarios {
   with_tool(() => {
-    expect untangle(["to-path"], lines([`CN=a\09b,DC=com`, " \t", "CN=a=b,DC=com"]))
+    expect run_command("to-path", lines([`CN=a\09b,DC=com`, " \t", "CN=a=b,DC=com"]))
       == prints([`/DC=com/CN=a\09b`, "/DC=com/CN=a=b"])
-    expect untangle(["duplicates"], lines(["CN=Pat Doe,DC=com", "\t", `CN=Pat\09Doe,DC=com`]))
+    expect run_command("duplicates", lines(["CN=Pat Doe,DC=com", "\t", `CN=Pat\09Doe,DC=com`]))
       == prints([
         "/DC=com/CN=Pat Doe",
         "  line 1: CN=Pat Doe,DC=com",
@@ -251,17 +252,17 @@ test "a tab in a value is printed as an escape, which reads back" with scenarios
   with_tool(() => {
     name = `CN=\09a\09b\09,O=c`
     path = `/O=c/CN=\09a\09b\09`
-    expect untangle(["to-path", name]) == prints([path])
-    expect untangle(["to-name"], path) == prints([name])
-    expect untangle(["tree"], name) == prints(["O=c", `└── CN=\09a\09b\09`])
-    expect untangle(["explain", name])
+    expect run_command("to-path {quote(name)}") == prints([path])
+    expect run_command("to-name", path) == prints([name])
+    expect run_command("tree", name) == prints(["O=c", `└── CN=\09a\09b\09`])
+    expect run_command("explain {quote(name)}")
       == prints(["name  {name}", "path  {path}", `   1  CN (escaped): \09a\09b\09`, "   2  O: c"])
   })
 }
 
 test "explain lists each level and each of its parts" with scenarios {
   with_tool(() => {
-    expect untangle(["explain", `CN=Doe\2c Pat + UID=pd, OU=Sales`]) == prints([
+    expect run_command(`explain 'CN=Doe\2c Pat + UID=pd, OU=Sales'`) == prints([
       `name  CN=Doe\, Pat+UID=pd,OU=Sales`,
       "path  /OU=Sales/CN=Doe, Pat+UID=pd",
       "   1  CN: Doe, Pat",
@@ -274,7 +275,7 @@ test "explain lists each level and each of its parts" with scenarios {
 test "explain says which values are escaped, empty or binary" with scenarios {
   name = `cn = "Doe, Pat" + E=#1603614062, OU=\20a, L=, 1.2=#04024869`
   with_tool(() => {
-    expect untangle(["explain", name]) == prints([
+    expect run_command("explain {quote(name)}") == prints([
       `name  cn=Doe\, Pat+E=#1603614062,OU=\20a,L=,1.2=#04024869`,
       `path  /1.2=#04024869/L=/OU=\20a/cn=Doe, Pat+E=#1603614062`,
       "   1  cn: Doe, Pat",
@@ -288,11 +289,11 @@ test "explain says which values are escaped, empty or binary" with scenarios {
 
 test "same and under answer by their exit codes too" with scenarios {
   with_tool(() => {
-    expect untangle(["same", pat, pat_path]) == prints(["the same"])
-    expect untangle(["same", pat, "DC=com"]) == prints(["not the same"], 1)
-    expect untangle(["under", pat, "dc=COM"]) == prints(["under"])
-    expect untangle(["under", "DC=com", pat]) == prints(["not under"], 1)
-    expect untangle(["under", pat, ""]) == refuses(["'': the name is empty"])
+    expect run_command("same {quote(pat)} {quote(pat_path)}") == prints(["the same"])
+    expect run_command("same {quote(pat)} DC=com") == prints(["not the same"], 1)
+    expect run_command("under {quote(pat)} dc=COM") == prints(["under"])
+    expect run_command("under DC=com {quote(pat)}") == prints(["not under"], 1)
+    expect run_command("under {quote(pat)} ''") == refuses(["'': the name is empty"])
   })
 }
 
@@ -300,13 +301,13 @@ test "same sees through notation, order, case, spaces and encoding at once" with
   name = `CN=Doe\, Pat+UID=pd,L=Straße`
   path = "/l=STRASSE/userid=#0c025044+2.5.4.3=DOE,  PAT"
   with_tool(() => {
-    expect untangle(["same", name, path]) == prints(["the same"])
+    expect run_command("same {quote(name)} {quote(path)}") == prints(["the same"])
   })
 }
 
 test "an escaped comma doesn't put an entry under another" with scenarios {
   with_tool(() => {
-    expect untangle(["under", `CN=Lee,CN=Bot\,OU=Sales,DC=com`, "OU=Sales,DC=com"])
+    expect run_command(`under 'CN=Lee,CN=Bot\,OU=Sales,DC=com' OU=Sales,DC=com`)
       == prints(["not under"], 1)
   })
 }
@@ -316,14 +317,14 @@ test "same and under agree with the model" (ticket: Ticket) with scenarios {
     for first in ticket.some_names() {
       for second in ticket.some_names() {
         (name, path) = (ticket.text(first), ticket.text(second, is_path: true))
-        expect untangle(["same", name, path])
+        expect run_command("same {quote(name)} {quote(path)}")
           == if ticket.is_same(first, second) {
             prints(["the same"])
           } else {
             prints(["not the same"], 1)
           }
 
-        expect untangle(["under", name, path])
+        expect run_command("under {quote(name)} {quote(path)}")
           == if ticket.is_under(first, second) {
             prints(["under"])
           } else {
@@ -343,18 +344,18 @@ test "duplicates groups the spellings of each entry" with scenarios {
       "5 names for 4 entries.",
     ])
 
-    expect untangle(["duplicates", "staff"]) == expected
-    expect untangle(["duplicates", "-"], lines(staff)) == expected
-    expect untangle(["duplicates"], "") == prints(["0 names for 0 entries."])
-    expect untangle(["duplicates"], "O=a\n\nO=a\u{7}\n")
+    expect run_command("duplicates staff") == expected
+    expect run_command("duplicates -", lines(staff)) == expected
+    expect run_command("duplicates", "") == prints(["0 names for 0 entries."])
+    expect run_command("duplicates", "O=a\n\nO=a\u{7}\n")
       == prints(["/O=a", "  line 1: O=a", `  line 3: O=a\07`, "2 names for 1 entry."])
-    expect untangle(["duplicates", "x"]) == refuses([`"x": no such file or folder`])
+    expect run_command("duplicates x") == refuses([`"x": no such file or folder`])
   })
 }
 
 test "the whole report of duplicates agrees with the model" (ticket: Ticket) with scenarios {
   with_tool(() => {
-    expect untangle(["duplicates"], ticket.list())
+    expect run_command("duplicates", ticket.list())
       == prints(ticket.duplicates().map(line => line[..]))
   })
 }
@@ -362,7 +363,7 @@ test "the whole report of duplicates agrees with the model" (ticket: Ticket) wit
 test "a group has all its lines, and groups come in the order of their first lines" with scenarios {
   with_tool(() => {
     listed = lines(["CN=x,O=a", "O=b", "O=a", "o=B", "o=A", "/O=b"])
-    expect untangle(["duplicates"], listed) == prints([
+    expect run_command("duplicates", listed) == prints([
       "/O=b",
       "  line 2: O=b",
       "  line 4: o=B",
@@ -377,7 +378,7 @@ test "a group has all its lines, and groups come in the order of their first lin
 
 test "the tree has each entry once, sorted, under its real container" with scenarios {
   with_tool(() => {
-    expect untangle(["tree"], lines(staff + ["CN=x,O=Other", "CN=y,dc=biz,DC=COM"])) == prints([
+    expect run_command("tree", lines(staff + ["CN=x,O=Other", "CN=y,dc=biz,DC=COM"])) == prints([
       "DC=com",
       "├── dc=biz",
       "│   └── CN=y",
@@ -391,8 +392,8 @@ test "the tree has each entry once, sorted, under its real container" with scena
       "└── CN=x",
     ])
 
-    expect untangle(["tree"], "") == prints([])
-    expect untangle(["tree", "staff"]) == untangle(["tree"], lines(staff))
+    expect run_command("tree", "") == prints([])
+    expect run_command("tree staff") == run_command("tree", lines(staff))
   })
 }
 
@@ -408,7 +409,7 @@ test "an attribute is drawn before a longer one that begins with it" with scenar
   ]
 
   with_tool(() => {
-    expect untangle(["tree"], siblings.map(each => "{each},DC=com\n").join("")) == prints([
+    expect run_command("tree", siblings.map(each => "{each},DC=com\n").join("")) == prints([
       "DC=com",
       "├── extensionAttribute1=b",
       "├── extensionAttribute10=a",
@@ -424,7 +425,7 @@ test "an attribute is drawn before a longer one that begins with it" with scenar
 test "a binary value is drawn before any text" with scenarios {
   listed = lines(["CN=a,O=x", "CN=,O=x", "CN=#0401ff,O=x", `CN=\#1,O=x`, "cn=#0c0141,o=X"])
   with_tool(() => {
-    expect untangle(["tree", "-"], listed)
+    expect run_command("tree -", listed)
       == prints(["O=x", "├── CN=#0401ff", "├── CN=", `├── CN=\#1`, "└── CN=a"])
   })
 }
@@ -447,7 +448,7 @@ fn paths_in(drawing: Str) -> List<Text> {
 
 test "the drawn tree shows each entry of the model once" (ticket: Ticket) with scenarios {
   with_tool(() => {
-    drawn = untangle(["tree"], ticket.list())
+    drawn = run_command("tree", ticket.list())
     expect drawn.exit_code == 0
     expect paths_in(drawn.stdout).sorted() == ticket.paths().sorted()
   })
@@ -455,20 +456,20 @@ test "the drawn tree shows each entry of the model once" (ticket: Ticket) with s
 
 test "siblings are drawn by attribute and then value" (siblings: Siblings) with scenarios {
   with_tool(() => {
-    expect paths_in(untangle(["tree"], siblings.list()).stdout) == siblings.paths()
+    expect paths_in(run_command("tree", siblings.list()).stdout) == siblings.paths()
   })
 }
 
 test "a clear move lists the affected names" with scenarios {
   with_tool(() => {
-    expect untangle(["move", sales, "staff", "--into", "OU=Field,DC=example,DC=com"]) == prints([
+    expect run_command("move {sales} staff --into OU=Field,DC=example,DC=com") == prints([
       "1 name is affected:",
       `  line 1: CN=Doe\, Pat,OU=Sales,DC=example,DC=com`,
       `       -> CN=Doe\, Pat,OU=Sales,OU=Field,DC=example,DC=com`,
       "No collisions.",
     ])
 
-    expect untangle(["move", "O=a", "--into", "/O=b"], "O=a") == prints([
+    expect run_command("move O=a --into /O=b", "O=a") == prints([
       "1 name is affected:",
       "  line 1: O=a",
       "       -> O=a,O=b",
@@ -481,7 +482,7 @@ test "a clear move lists the affected names" with scenarios {
 test "--into takes the whole parent, and spells the container as the command does" with scenarios {
   with_tool(() => {
     parent = "OU=e,OU=d,OU=c,OU=b,O=x"
-    expect untangle(["move", "ou=A,O=x", "--into", parent], lines(["CN=1,OU=a,O=x", parent]))
+    expect run_command("move ou=A,O=x --into {parent}", lines(["CN=1,OU=a,O=x", parent]))
       == prints([
         "1 name is affected:",
         "  line 1: CN=1,OU=a,O=x",
@@ -494,7 +495,7 @@ test "--into takes the whole parent, and spells the container as the command doe
 test "a move with collisions lists them and exits with 1" with scenarios {
   with_tool(() => {
     listed = lines(["CN=Pat,O=a", "CN=Lee,O=a", "cn=PAT, o=b"])
-    expect untangle(["move", "O=a", "--to", "O=B"], listed) == prints(
+    expect run_command("move O=a --to O=B", listed) == prints(
       [
         "2 names are affected:",
         "  line 1: CN=Pat,O=a",
@@ -521,7 +522,7 @@ test "a rename with half a name gets a warning" with scenarios {
   to = each("OU=Field", "DC=com/OU=Field")
   with_tool(() => {
     listed = lines(["CN=Lee,OU=Sales,DC=com", "CN=Lee,OU=Field,DC=com"])
-    expect untangle(["move", "OU=Sales,DC=com", "--to", to], listed) == prints([
+    expect run_command("move OU=Sales,DC=com --to {to}", listed) == prints([
       "1 name is affected:",
       "  line 1: CN=Lee,OU=Sales,DC=com",
       "       -> CN=Lee,{to}",
@@ -549,7 +550,7 @@ test "that warning names the whole parent, and comes before those of references"
 test "that warning is given even if the move collides" with scenarios {
   with_tool(() => {
     write_file("staff.txt", "CN=Lee,OU=Sales,DC=com\n\ncn=LEE,ou=field\n")
-    expect untangle(["move", "OU=Sales,DC=com", "staff.txt", "--to", "OU=Field"]) == prints(
+    expect run_command("move OU=Sales,DC=com staff.txt --to OU=Field") == prints(
       [
         "1 name is affected:",
         "  line 1: CN=Lee,OU=Sales,DC=com",
@@ -587,11 +588,11 @@ fn result_of(outcome: Outcome) -> CommandResult {
 test "a move's whole report agrees with the model" (ticket: Ticket, is_path: Bool) with scenarios {
   with_tool(() => {
     from = ticket.text(ticket.from, is_path)
-    expect untangle(["move", from, "--to", ticket.text(ticket.to)], ticket.list())
+    expect run_command("move {quote(from)} --to {quote(ticket.text(ticket.to))}", ticket.list())
       == result_of(ticket.outcome(ticket.to))
 
     for parent in ticket.some_names() {
-      expect untangle(["move", from, "--into", ticket.text(parent)], ticket.list())
+      expect run_command("move {quote(from)} --into {quote(ticket.text(parent))}", ticket.list())
         == result_of(ticket.outcome(parent + ticket.from.last_items(1)))
     }
   })
@@ -600,14 +601,14 @@ test "a move's whole report agrees with the model" (ticket: Ticket, is_path: Boo
 test "a move that can't be previewed is refused" with scenarios {
   with_tool(() => {
     needs_one = refuses(["move needs either --into PARENT or --to NAME"])
-    expect untangle(["move", sales, "staff"]) == needs_one
-    expect untangle(["move", sales, "staff", "--to", "O=a", "--into", "O=b"]) == needs_one
-    expect untangle(["move", sales, "staff", "--into", pat])
+    expect run_command("move {sales} staff") == needs_one
+    expect run_command("move {sales} staff --to O=a --into O=b") == needs_one
+    expect run_command("move {sales} staff --into {quote(pat)}")
       == refuses(["a container can't move into itself"])
-    expect untangle(["move", "OU=Sale,DC=com", "staff", "--to", "O=a"])
+    expect run_command("move OU=Sale,DC=com staff --to O=a")
       == refuses(["the list has nothing at or under OU=Sale,DC=com"])
-    expect untangle(["move", "O=a", "--to", "O=b"], lines(["O=a", "O=b,"]))
-      == refuses(["line 2: a separator has nothing on one side of it", "1 line couldn't be read"])
+    expect run_command("move O=a --to O=b", lines(["O=a", "O=b,"]))
+      == refuses_line(2, "a separator has nothing on one side of it")
   })
 }
 
@@ -629,7 +630,7 @@ test "a second destination is refused, even if it's the same" with scenarios {
 
   with_tool(() => {
     listed = lines(["CN=Lee,OU=Sales,DC=com", "CN=Lee,OU=Field,DC=com"])
-    expect untangle(["move", "OU=Sales,DC=com", option, first, option, second], listed)
+    expect run_command("move OU=Sales,DC=com {option} {first} {option} {second}", listed)
       == refuses(["{option} was given twice (see --help)"])
   })
 }
@@ -660,8 +661,8 @@ test "no name on the command line is left out of an answer unread" with scenario
 
 test "help and a wrong command" with scenarios {
   with_tool(() => {
-    expect untangle(["--help"]).stdout.contains("to-path")
-    expect untangle(["tangle"]).exit_code == 2
+    expect run_command("--help").stdout.contains("to-path")
+    expect run_command("tangle").exit_code == 2
   })
 }
 
@@ -671,12 +672,6 @@ test "a reader that goes away ends the tool with 141" with scenarios {
     process.close_output()
     expect process.wait_for_exit(1m) == 141
   })
-}
-
-const list_commands: [Str] = ["duplicates", "tree", "move O=a --to O=b"]
-
-fn refuses_line(number: Int, message: Str) -> CommandResult {
-  refuses(["line {number}: {message}", "1 line couldn't be read"])
 }
 
 test "an export's tree has its folded and encoded names, and nothing else" with scenarios {
@@ -706,10 +701,10 @@ test "an export's tree has its folded and encoded names, and nothing else" with 
   ])
 
   with_tool(() => {
-    expect untangle(["tree", "--ldif"], export)
+    expect run_command("tree --ldif", export)
       == prints(["dc=com", "└── ou=Sales", "    ├── cn=Doe, Pat", "    └── cn=José"])
-    expect untangle(["tree", "--ldif"], "") == prints([])
-    expect untangle(["tree", "--ldif"], "\u{feff}dn: O=\r\n \r\n a") == prints(["O=a"])
+    expect run_command("tree --ldif", "") == prints([])
+    expect run_command("tree --ldif", "\u{feff}dn: O=\r\n \r\n a") == prints(["O=a"])
   })
 }
 
@@ -731,7 +726,7 @@ test "an export's duplicates are shown decoded, at their first lines" with scena
 
   with_tool(() => {
     write_file("export.ldif", export)
-    expect untangle(["duplicates", "--ldif", "export.ldif"]) == prints([
+    expect run_command("duplicates --ldif export.ldif") == prints([
       "/DC=com/CN=Pat Doe",
       "  line 3: CN=Pat Doe,DC=com",
       "  line 12: cn=PAT DOE, dc=com",
@@ -744,7 +739,7 @@ test "an export of a search that was cut short is refused" with scenarios {
   export =
     "dn: CN=Lee,OU=Sales,DC=com\n\n# search result\nsearch: 2\nresult: 4 Size limit exceeded\n"
   with_tool(() => {
-    expect untangle(["move", "OU=Sales,DC=com", "--ldif", "--to", "OU=Field,DC=com"], export)
+    expect run_command("move OU=Sales,DC=com --ldif --to OU=Field,DC=com", export)
       == refuses_line(5, "the search's result code isn't 0, so the export is incomplete")
   })
 }
@@ -881,7 +876,7 @@ test "each line with a bare CR is refused, wherever it is" (
 test "two records with no empty line between them are refused" with scenarios {
   export = "dn: CN=Lee,OU=Sa\n les,DC=com\ncn: Lee\ndn: CN=Lee,OU=Field,DC=com\n"
   with_tool(() => {
-    expect untangle(["tree", "--ldif"], export) == refuses_line(4, ldif.Mistake.late_dn.message)
+    expect run_command("tree --ldif", export) == refuses_line(4, ldif.Mistake.late_dn.message)
   })
 }
 
@@ -925,7 +920,7 @@ test "no command answers around a bad line of an export, wherever it is" with sc
 
 test "every bad line of an export is reported" with scenarios {
   with_tool(() => {
-    expect untangle(["tree", "--ldif"], "dn: O=a\nchangetype: modify\ndelete: cn\n-\n") == refuses([
+    expect run_command("tree --ldif", "dn: O=a\nchangetype: modify\ndelete: cn\n-\n") == refuses([
       "line 2: {ldif.Mistake.change.message}",
       "line 4: {ldif.Mistake.bad_line.message}",
       "2 lines couldn't be read",
@@ -936,21 +931,21 @@ test "every bad line of an export is reported" with scenarios {
 test "without --ldif, a line that starts with dn: is refused with a hint" with scenarios {
   line = each("dn: CN=Lee,DC=com", "DN:: Tz1h", "dn:", "dn: O=a\tb")
   with_tool(() => {
-    for command in list_commands + ["to-path", "to-name"] {
+    for command in line_commands {
       refusal = run_command(command, lines(["/O=a", line, "cn: Lee"]))
       expect refusal.exit_code == 2 and refusal.stdout == ""
       expect refusal.stderr.lines().map(message => message.contains("--ldif"))
         == [true, false, false]
     }
 
-    expect not untangle(["tree", "--ldif"], "dn: {line}").stderr.contains("--ldif")
+    expect not run_command("tree --ldif", "dn: {line}").stderr.contains("--ldif")
   })
 }
 
 test "that hint follows the reason, and names the commands that have --ldif" with scenarios {
   hint = "If this is an LDIF export, use --ldif with tree, duplicates or move"
   with_tool(() => {
-    expect untangle(["duplicates"], "dn: CN=Lee,DC=com\n")
+    expect run_command("duplicates", "dn: CN=Lee,DC=com\n")
       == refuses_line(1, "at 'dn: CN=Lee': {reading.Mistake.bad_attribute.message}. {hint}")
   })
 }
@@ -1124,16 +1119,16 @@ test "an export has the same tree and duplicates as its list" (export: Export) w
   written = export.write()
   with_tool(() => {
     for command in ["tree", "duplicates"] {
-      from_list = untangle([command], written.list)
+      from_list = run_command(command, written.list)
       expect from_list.exit_code == 0
-      expect untangle([command, "--ldif"], written.export) == from_list
+      expect run_command("{command} --ldif", written.export) == from_list
     }
   })
 }
 
 test "an export's move is its list's, with the model's references" (export: Export) with scenarios {
   (ticket, written) = (export.ticket, export.write())
-  move = shlex.join(["move", ticket.text(ticket.from), "--to", ticket.text(ticket.to)])
+  move = "move {quote(ticket.text(ticket.from))} --to {quote(ticket.text(ticket.to))}"
   with_tool(() => {
     var expected = run_command(move, written.list)
     if ticket.outcome(ticket.to) is :report(_, _) {
@@ -1155,24 +1150,24 @@ test "short paths become names, along with other paths" with scenarios {
       `corp.Example-1.com/Staff/R\/D/Lee`,
       "example.com/Lee",
     ]
-    expect untangle(["to-name"] + paths) == prints([
+    expect run_command("to-name {shlex.join(paths)}") == prints([
       pat,
       "CN=Lee,OU=R/D,OU=Staff,DC=corp,DC=Example-1,DC=com",
       "CN=Lee,DC=example,DC=com",
     ])
 
-    expect untangle(["to-name"], "example.com/\r\n\n/DC=com/OU=Sales\nexample.com/Sales/UID=pd\n")
+    expect run_command("to-name", "example.com/\r\n\n/DC=com/OU=Sales\nexample.com/Sales/UID=pd\n")
       == prints(["DC=example,DC=com", "OU=Sales,DC=com", "UID=pd,{sales}"])
   })
 }
 
 test "a short path needs a domain, its slash and no empty level" with scenarios {
   with_tool(() => {
-    expect untangle(["to-name"], "example.com/Sales/Lee\nexample.com/Sales//Kim\n")
+    expect run_command("to-name", "example.com/Sales/Lee\nexample.com/Sales//Kim\n")
       == refuses_line(2, "a separator has nothing on one side of it")
-    expect untangle(["to-name", "Sales/Lee"])
+    expect run_command("to-name Sales/Lee")
       == refuses(["'Sales/Lee': a path has to start with a slash"])
-    expect untangle(["to-name", "example.com"])
+    expect run_command("to-name example.com")
       == refuses(["'example.com': a domain needs a slash after it, as in example.com/"])
   })
 }
@@ -1180,7 +1175,7 @@ test "a short path needs a domain, its slash and no empty level" with scenarios 
 test "a short path's first bad level is shown, without the spaces around it" with scenarios {
   path = `example.com/R\/D/ C++ Devs /#All Staff`
   with_tool(() => {
-    expect untangle(["to-name", path])
+    expect run_command("to-name {quote(path)}")
       == refuses(["'{path}': at 'C++ Devs': {reading.Mistake.no_equals.message}"])
   })
 }
@@ -1189,17 +1184,17 @@ test "a short path with a bare tab or line break is refused" with scenarios {
   (bad, message) = each([("\t", has_tab), ("\r", has_line_break), ("\u{2028}", has_line_break)])
   text = "example.com/Lee{bad}example.com/Kim"
   with_tool(() => {
-    expect untangle(["to-name"], text) == refuses_line(1, message)
-    expect untangle(["to-name", text]) == refuses(["'{symbols.visible(text)}': {message}"])
+    expect run_command("to-name", text) == refuses_line(1, message)
+    expect run_command("to-name {quote(text)}") == refuses(["'{symbols.visible(text)}': {message}"])
   })
 }
 
 test "only to-name reads a short path" with scenarios {
   short = each("example.com/Sales/Lee", "example.com/", "example.com/UID=pd", "2.5.4.3/CN=a,O=a")
   with_tool(() => {
-    var answers = [untangle(["same", short, "CN=Lee,{sales}"])].list()
+    var answers = [run_command("same {quote(short)} 'CN=Lee,{sales}'")].list()
     for command in name_places.filter(place => not place.starts_with("to-name")) {
-      answers.push(untangle(with_name(command, short), "O=a"))
+      answers.push(run_command(with_name(command, short), "O=a"))
     }
 
     for command in list_commands + ["to-path"] {
@@ -1216,12 +1211,9 @@ test "only to-name reads a short path" with scenarios {
 
 test "with --short, names that have a domain become short paths" with scenarios {
   with_tool(() => {
-    expect untangle([
-      "to-path",
-      "--short",
-      pat,
-      "CN=Müller,OU=R/D,OU=Staff,DC=corp,DC=Example,DC=com",
-    ]) == prints(["example.com/Sales/Doe, Pat", `corp.Example.com/Staff/R\/D/Müller`])
+    expect run_command(
+      "to-path --short {quote(pat)} CN=Müller,OU=R/D,OU=Staff,DC=corp,DC=Example,DC=com"
+    ) == prints(["example.com/Sales/Doe, Pat", `corp.Example.com/Staff/R\/D/Müller`])
 
     listed = lines([
       "commonName=Lee, ou=Field, dc=example, dc=com",
@@ -1232,7 +1224,7 @@ test "with --short, names that have a domain become short paths" with scenarios 
       "CN=Lee,DC=com",
     ])
 
-    expect untangle(["to-path", "--short"], listed) == prints([
+    expect run_command("to-path --short", listed) == prints([
       "example.com/Field/Lee",
       "example.com/Sales/Kim",
       "example.com/",
@@ -1249,14 +1241,14 @@ test "each name gives one short path, in order, which names it again" (ticket: T
   })
 
   with_tool(() => {
-    short = untangle(["to-path", "--short"], names.join("\n \n"))
+    short = run_command("to-path --short", names.join("\n \n"))
     expect short.exit_code == 0 and short.stdout.lines().all(line => line.starts_with("a.b/"))
-    expect untangle(["to-path", "--short"] + names.map(name => name[..])) == short
+    expect run_command("to-path --short {shlex.join(names.map(name => name[..]))}") == short
 
-    again = untangle(["to-name"], short.stdout).stdout.lines().map(line => "{line}")
+    again = run_command("to-name", short.stdout).stdout.lines().map(line => "{line}")
     expect again.size == names.size
     for at, name in names {
-      expect untangle(["same", name, again[at]]) == prints(["the same"])
+      expect run_command("same {quote(name)} {quote(again[at])}") == prints(["the same"])
     }
   })
 }
