@@ -1,24 +1,26 @@
-// These tests run the real main on a simulated machine.
+// Tests the command line as a whole, and has the helpers for the tests in command_tests/. All of
+// them run the real main on a simulated machine, by `run_command`, which reads quotes as a shell
+// does.
 import codec
 import shlex { quote }
 import sim
 import unicode
 import server/scenarios { CommandResult, run_command, start_command, write_file }
-import ./export_model { Export, Searches }
+import ./command_tests/export_model { Export, Searches }
 import ./ldif
-import ./order_model { Siblings }
-import ./report_model { Outcome, Ticket }
+import ./command_tests/order_model { Siblings }
+import ./command_tests/report_model { Outcome, Ticket }
 
-const pat = `CN=Doe\, Pat,OU=Sales,DC=example,DC=com`
-const sales = "OU=Sales,DC=example,DC=com"
-const pat_path = "/DC=com/DC=example/OU=Sales/CN=Doe, Pat"
+pub const pat = `CN=Doe\, Pat,OU=Sales,DC=example,DC=com`
+pub const sales = "OU=Sales,DC=example,DC=com"
+pub const pat_path = "/DC=com/DC=example/OU=Sales/CN=Doe, Pat"
 
-const has_line_break =
+pub const has_line_break =
   `a name has to be on one line, and a line break in a value needs a hex escape, such as \0A`
 
-const has_tab = `a name can't have a bare tab: a second column has to be removed, and a tab in a value is written \09`
+pub const has_tab = `a name can't have a bare tab: a second column has to be removed, and a tab in a value is written \09`
 
-const staff: [Str] = [
+pub const staff: [Str] = [
   `CN=Doe\, Pat,OU=Sales,DC=example,DC=com`,
   `CN=Lee+UID=7,OU=Field,DC=example,DC=com`,
   `ou=field, dc=example, dc=com`,
@@ -27,13 +29,13 @@ const staff: [Str] = [
 ]
 
 // The commands that read a list, or with --ldif an export.
-const list_commands: [Str] = ["duplicates", "tree", "move O=a --to O=b"]
+pub const list_commands: [Str] = ["duplicates", "tree", "move O=a --to O=b"]
 
 // Every command that reads lines of standard input.
-const line_commands: List<Str> = ["to-path", "to-path --short", "to-name"] + list_commands
+pub const line_commands: List<Str> = ["to-path", "to-path --short", "to-name"] + list_commands
 
 // Each place where the command line takes a name.
-const name_places: [Str] = [
+pub const name_places: [Str] = [
   "explain NAME",
   "to-path O=a NAME",
   "to-path --short O=a NAME",
@@ -47,41 +49,24 @@ const name_places: [Str] = [
   "move O=a --into NAME",
 ]
 
-fn with_name(command: Str, name: Str) -> Text { command.replace("NAME", quote(name)) }
+pub fn with_name(command: Str, name: Str) -> Text { command.replace("NAME", quote(name)) }
 
-fn with_tool(scene: fn()) {
+pub fn with_tool(scene: fn()) {
   scenarios.run(main, autostart: false, files: [("staff", lines(staff))], scene)
 }
 
-fn lines(texts: [Str]) -> Text { texts.map(text => "{text}\n").join("") }
+pub fn lines(texts: [Str]) -> Text { texts.map(text => "{text}\n").join("") }
 
-fn prints(output: [Str], exit_code: Int = 0) -> CommandResult {
+pub fn prints(output: [Str], exit_code: Int = 0) -> CommandResult {
   CommandResult { exit_code, stdout: lines(output) }
 }
 
-fn refuses(messages: [Str]) -> CommandResult {
+pub fn refuses(messages: [Str]) -> CommandResult {
   CommandResult { exit_code: 2, stderr: messages.map(message => "untangle: {message}\n").join("") }
 }
 
-fn refuses_line(number: Int, message: Str) -> CommandResult {
+pub fn refuses_line(number: Int, message: Str) -> CommandResult {
   refuses(["line {number}: {message}", "1 line couldn't be read"])
-}
-
-test "names become paths, and paths become names" with scenarios {
-  with_tool(() => {
-    expect run_command("to-path {quote(pat)} O=A/B") == prints([pat_path, `/O=A\/B`])
-    expect run_command("to-name {quote(pat_path)}") == prints([pat])
-    expect run_command("to-name DC=com/DC=example")
-      == refuses(["'DC=com/DC=example': a path has to start with a slash"])
-  })
-}
-
-test "with no operand, the lines of standard input are converted" with scenarios {
-  with_tool(() => {
-    expect run_command("to-path", "\u{feff}{pat}\r\n \r\nO=a") == prints([pat_path, "/O=a"])
-    expect run_command("to-name", "{pat_path}\n") == prints([pat])
-    expect run_command("to-name", "") == prints([])
-  })
 }
 
 test "even the shortest line is read or refused, and not skipped" with scenarios {
@@ -257,81 +242,6 @@ test "a tab in a value is printed as an escape, which reads back" with scenarios
     expect run_command("tree", name) == prints(["O=c", `└── CN=\09a\09b\09`])
     expect run_command("explain {quote(name)}")
       == prints(["name  {name}", "path  {path}", `   1  CN (escaped): \09a\09b\09`, "   2  O: c"])
-  })
-}
-
-test "explain lists each level and each of its parts" with scenarios {
-  with_tool(() => {
-    expect run_command(`explain 'CN=Doe\2c Pat + UID=pd, OU=Sales'`) == prints([
-      `name  CN=Doe\, Pat+UID=pd,OU=Sales`,
-      "path  /OU=Sales/CN=Doe, Pat+UID=pd",
-      "   1  CN: Doe, Pat",
-      "   +  UID: pd",
-      "   2  OU: Sales",
-    ])
-  })
-}
-
-test "explain says which values are escaped, empty or binary" with scenarios {
-  name = `cn = "Doe, Pat" + E=#1603614062, OU=\20a, L=, 1.2=#04024869`
-  with_tool(() => {
-    expect run_command("explain {quote(name)}") == prints([
-      `name  cn=Doe\, Pat+E=#1603614062,OU=\20a,L=,1.2=#04024869`,
-      `path  /1.2=#04024869/L=/OU=\20a/cn=Doe, Pat+E=#1603614062`,
-      "   1  cn: Doe, Pat",
-      "   +  E: a@b",
-      `   2  OU (escaped): \20a`,
-      "   3  L (empty)",
-      "   4  1.2 (binary): 04024869",
-    ])
-  })
-}
-
-test "same and under answer by their exit codes too" with scenarios {
-  with_tool(() => {
-    expect run_command("same {quote(pat)} {quote(pat_path)}") == prints(["the same"])
-    expect run_command("same {quote(pat)} DC=com") == prints(["not the same"], 1)
-    expect run_command("under {quote(pat)} dc=COM") == prints(["under"])
-    expect run_command("under DC=com {quote(pat)}") == prints(["not under"], 1)
-    expect run_command("under {quote(pat)} ''") == refuses(["'': the name is empty"])
-  })
-}
-
-test "same sees through notation, order, case, spaces and encoding at once" with scenarios {
-  name = `CN=Doe\, Pat+UID=pd,L=Straße`
-  path = "/l=STRASSE/userid=#0c025044+2.5.4.3=DOE,  PAT"
-  with_tool(() => {
-    expect run_command("same {quote(name)} {quote(path)}") == prints(["the same"])
-  })
-}
-
-test "an escaped comma doesn't put an entry under another" with scenarios {
-  with_tool(() => {
-    expect run_command(`under 'CN=Lee,CN=Bot\,OU=Sales,DC=com' OU=Sales,DC=com`)
-      == prints(["not under"], 1)
-  })
-}
-
-test "same and under agree with the model" (ticket: Ticket) with scenarios {
-  with_tool(() => {
-    for first in ticket.some_names() {
-      for second in ticket.some_names() {
-        (name, path) = (ticket.text(first), ticket.text(second, is_path: true))
-        expect run_command("same {quote(name)} {quote(path)}")
-          == if ticket.is_same(first, second) {
-            prints(["the same"])
-          } else {
-            prints(["not the same"], 1)
-          }
-
-        expect run_command("under {quote(name)} {quote(path)}")
-          == if ticket.is_under(first, second) {
-            prints(["under"])
-          } else {
-            prints(["not under"], 1)
-          }
-      }
-    }
   })
 }
 
@@ -1143,113 +1053,12 @@ test "an export's move is its list's, with the model's references" (export: Expo
   })
 }
 
-test "short paths become names, along with other paths" with scenarios {
-  with_tool(() => {
-    paths: [Str] = [
-      "example.com/Sales/Doe, Pat",
-      `corp.Example-1.com/Staff/R\/D/Lee`,
-      "example.com/Lee",
-    ]
-    expect run_command("to-name {shlex.join(paths)}") == prints([
-      pat,
-      "CN=Lee,OU=R/D,OU=Staff,DC=corp,DC=Example-1,DC=com",
-      "CN=Lee,DC=example,DC=com",
-    ])
-
-    expect run_command("to-name", "example.com/\r\n\n/DC=com/OU=Sales\nexample.com/Sales/UID=pd\n")
-      == prints(["DC=example,DC=com", "OU=Sales,DC=com", "UID=pd,{sales}"])
-  })
-}
-
-test "a short path needs a domain, its slash and no empty level" with scenarios {
-  with_tool(() => {
-    expect run_command("to-name", "example.com/Sales/Lee\nexample.com/Sales//Kim\n")
-      == refuses_line(2, "a separator has nothing on one side of it")
-    expect run_command("to-name Sales/Lee")
-      == refuses(["'Sales/Lee': a path has to start with a slash"])
-    expect run_command("to-name example.com")
-      == refuses(["'example.com': a domain needs a slash after it, as in example.com/"])
-  })
-}
-
-test "a short path's first bad level is shown, without the spaces around it" with scenarios {
-  path = `example.com/R\/D/ C++ Devs /#All Staff`
-  with_tool(() => {
-    expect run_command("to-name {quote(path)}")
-      == refuses(["'{path}': at 'C++ Devs': {reading.Mistake.no_equals.message}"])
-  })
-}
-
 test "a short path with a bare tab or line break is refused" with scenarios {
   (bad, message) = each([("\t", has_tab), ("\r", has_line_break), ("\u{2028}", has_line_break)])
   text = "example.com/Lee{bad}example.com/Kim"
   with_tool(() => {
     expect run_command("to-name", text) == refuses_line(1, message)
     expect run_command("to-name {quote(text)}") == refuses(["'{symbols.visible(text)}': {message}"])
-  })
-}
-
-test "only to-name reads a short path" with scenarios {
-  short = each("example.com/Sales/Lee", "example.com/", "example.com/UID=pd", "2.5.4.3/CN=a,O=a")
-  with_tool(() => {
-    var answers = [run_command("same {quote(short)} 'CN=Lee,{sales}'")].list()
-    for command in name_places.filter(place => not place.starts_with("to-name")) {
-      answers.push(run_command(with_name(command, short), "O=a"))
-    }
-
-    for command in list_commands + ["to-path"] {
-      answers.push(run_command(command, "O=a\n{short}"))
-    }
-
-    for command in list_commands {
-      answers.push(run_command("{command} --ldif", "dn: O=a\n\ndn: {short}"))
-    }
-
-    for answer in answers { expect answer.exit_code == 2 and answer.stdout == "" }
-  })
-}
-
-test "with --short, names that have a domain become short paths" with scenarios {
-  with_tool(() => {
-    expect run_command(
-      "to-path --short {quote(pat)} CN=Müller,OU=R/D,OU=Staff,DC=corp,DC=Example,DC=com"
-    ) == prints(["example.com/Sales/Doe, Pat", `corp.Example.com/Staff/R\/D/Müller`])
-
-    listed = lines([
-      "commonName=Lee, ou=Field, dc=example, dc=com",
-      "/DC=com/DC=example/OU=Sales/CN=Kim",
-      "",
-      "DC=example,DC=com",
-      "CN=Lee,O=Acme",
-      "CN=Lee,DC=com",
-    ])
-
-    expect run_command("to-path --short", listed) == prints([
-      "example.com/Field/Lee",
-      "example.com/Sales/Kim",
-      "example.com/",
-      "/O=Acme/CN=Lee",
-      "/DC=com/CN=Lee",
-    ])
-  })
-}
-
-test "each name gives one short path, in order, which names it again" (ticket: Ticket)
-    with scenarios {
-  names = ticket.rows().map(row => {
-    if row.text.starts_with("/") { "/DC=b/dc=a{row.text}" } else { "{row.text},dc=a,DC=b" }
-  })
-
-  with_tool(() => {
-    short = run_command("to-path --short", names.join("\n \n"))
-    expect short.exit_code == 0 and short.stdout.lines().all(line => line.starts_with("a.b/"))
-    expect run_command("to-path --short {shlex.join(names.map(name => name[..]))}") == short
-
-    again = run_command("to-name", short.stdout).stdout.lines().map(line => "{line}")
-    expect again.size == names.size
-    for at, name in names {
-      expect run_command("same {quote(name)} {quote(again[at])}") == prints(["the same"])
-    }
   })
 }
 

@@ -1,7 +1,7 @@
 // Makes up siblings, and works out the order of their tree. The model compares positions in these
 // tables, and never uses the program's keys.
-import ./reading { read_name }
-import ./writing { write_path }
+import ../reading { read_name }
+import ../writing { write_path }
 
 // In order. Each kind of character that can go on from a shorter attribute is here.
 table Attribute | usual: Str | unusual: Str {

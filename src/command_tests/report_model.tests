@@ -2,8 +2,8 @@
 // the whole report that each command should print. The model compares numbers, and never uses the
 // program's matching or moves.
 import codec
-import ./reading { read_name }
-import ./writing { write_name, write_path }
+import ../reading { read_name }
+import ../writing { write_name, write_path }
 
 // No two of these match, though several would if an escape or an accent were missed.
 table Word | usual: Str | unusual: Str {
