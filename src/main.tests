@@ -2,8 +2,7 @@
 // them run the real main on a simulated machine, by `run_command`, which reads quotes as a shell
 // does.
 import shlex { quote }
-import sim
-import server/scenarios { CommandResult, run_command, start_command, write_file }
+import server/scenarios { CommandResult, run_command, start_command }
 
 pub const pat = `CN=Doe\, Pat,OU=Sales,DC=example,DC=com`
 pub const sales = "OU=Sales,DC=example,DC=com"
