@@ -175,25 +175,43 @@ The exit code is 0 for success or yes, 1 for no or a collision, 2 for input that
 
 ## Limits
 
+### Matching
+
 - **Every attribute's values are matched alike.** Case and extra spaces are ignored, and accents
   count. Invisible characters are ignored too, including the Hangul and Khmer fillers that RFC 4518
   keeps. So a server that tells case or fillers apart may allow a move that collides here, and one
   that ignores accents may find a collision that isn't reported.
+- **Turkish dotted and dotless letters don't match by case,** so `Yılmaz` isn't `YILMAZ`.
 - **No schema is read.** Only the attributes listed in src/matching.stet match their numbers and other
   names. `employeeNumber=7` and `2.16.840.1.113730.3.1.3=7` count as different, so a list that mixes
   them can hide a collision.
+
+### Names and paths
+
 - **Two names with only a space between them are read as one,** since a value may have a bare `=`, as
   in `CN=a=b`. Whatever follows a space is taken as more of the name, so a remark or a second name
-  there can hide a collision.
+  there can hide a collision. Two short paths on one line are read as one too.
+- **A damaged name may be read as another, and hide a collision.** That can happen to a list that's
+  cut short in its last name, to a path without its first slash, and to a name that's pasted with a
+  slash or `subject=` before it, or a full stop after it.
 - **A console's short path doesn't say what each level is.** `example.com/Users/Lee` is read as under
   `OU=Users`, and `example.com/Sales` as `CN=Sales`. If that's wrong, add the attribute, as in
   `example.com/CN=Users/Lee` or `example.com/OU=Sales`.
+- **A short path's levels aren't plain text.** `C++ Devs` and `#All Staff` need backslashes, as in
+  `C\+\+ Devs` and `\#All Staff`. `#1001` is read as hex, and `E=mc2` as having the attribute `E`.
+
+### Exports
+
 - **An export has to be UTF-8,** though values other than names may be binary. Convert a UTF-16 one,
   as `ldifde -u` writes, first.
 - **An export that reports its pages only in comments isn't checked** for missing pages, since comments
   are skipped. `ldapsearch -L` writes such an export.
-- **A name inside a longer value isn't found,** as in `gPLink`, or in a `uniqueMember` that ends in
-  `#'0101'B`. Nor is one behind a URL, which is never opened.
+- **A `ref` record is skipped,** even if it says that the destination is on another server.
+- **An indented record joins the entry above it.** So does a `search` with no empty line before it.
+- **A name inside a longer value isn't found,** as in `gPLink`, in `memberURL`, or in a `uniqueMember`
+  that ends in `#'0101'B`. Nor is one behind a URL, which is never opened.
+- **A reference that can't be read isn't listed,** such as one that's damaged, is in Latin-1 or starts
+  with `<GUID=…>;`. It's only refused in `member`, `uniqueMember`, `memberOf` and `manager`.
 - **Only the references in the export are found.** If the server gave just part of a large group, as
   `member;range=0-1499` shows, the other members aren't listed.
 
