@@ -1,15 +1,114 @@
 # untangle
 
-Decodes directory distinguished names, says which of them mean the same entry, converts them to and
-from paths, draws their tree, and previews the move of a branch. It only reads the names or the LDIF
-export that you give it, and never contacts a directory.
+`untangle` shows what would happen if you moved or renamed a branch of an LDAP directory, such as
+Active Directory. It lists every name that would change, and every entry that would collide with one
+that's already there.
+
+It also helps with the distinguished names that arrive in help desk tickets, such as
+`CN=Doe\, Pat,OU=Sales,DC=example,DC=com`. It decodes them, says which of them mean the same entry,
+converts them to and from paths, and draws their tree. It only reads what you give it, and never
+contacts a directory.
 
 Build it with `stet release -o out/untangle`, and put `out` on your PATH.
 
-## One name at a time
+## Preview a move
 
-Put each name in single quotes, so that the shell leaves its backslashes alone. Wherever a name is
-expected, a path will do too.
+Put the directory's names in a UTF-8 file, with one on each line.
+
+    $ printf '%s\n' 'CN=Doe\, Pat,OU=Sales,DC=com' 'CN=Lee,OU=Sales,DC=com' \
+        'CN=Lee,OU=Field,DC=com' 'cn=LEE, ou=field, dc=com' > staff.txt
+
+Then give `move` the container to move, the file, and with `--into`, the container to put it in.
+
+    $ untangle move 'OU=Sales,DC=com' staff.txt --into 'OU=Field,DC=com'
+    2 names are affected:
+      line 1: CN=Doe\, Pat,OU=Sales,DC=com
+           -> CN=Doe\, Pat,OU=Sales,OU=Field,DC=com
+      line 2: CN=Lee,OU=Sales,DC=com
+           -> CN=Lee,OU=Sales,OU=Field,DC=com
+    No collisions.
+
+To rename the container instead, give its whole new name with `--to`. Renaming Sales to Field would
+collide, since Field already exists and has its own Lee.
+
+    $ untangle move 'OU=Sales,DC=com' staff.txt --to 'OU=Field,DC=com'
+    2 names are affected:
+      line 1: CN=Doe\, Pat,OU=Sales,DC=com
+           -> CN=Doe\, Pat,OU=Field,DC=com
+      line 2: CN=Lee,OU=Sales,DC=com
+           -> CN=Lee,OU=Field,DC=com
+    2 collisions:
+      OU=Sales,DC=com
+        would land on a container of other names: OU=Field,DC=com
+      CN=Lee,OU=Sales,DC=com
+        would land on line 3: CN=Lee,OU=Field,DC=com
+
+`move` can only see collisions with the entries in the list and their containers. It reads standard
+input if there's no file, and it refuses a second destination.
+
+On the command line, put each name in single quotes, so that the shell leaves its backslashes alone.
+In a list, put nothing but one name on each line. A name with a bare tab is refused, so remove any
+second column, and write a tab in a value as `\09`. Wherever a name is expected, a path such as
+`/DC=com/OU=Sales` will do too.
+
+A `--to` of one component moves the branch to the top. That's easy to do by mistake, as with
+`--to OU=Field`, or a path that has lost its first slash. So unless the container is at the top already,
+the preview adds this line, and keeps its exit code:
+
+    The new name has no container, so the branch would leave DC=com. Check that --to is the whole name.
+
+## Preview a move from an LDIF export
+
+With `--ldif`, `move` reads an export, such as ldapsearch or ldifde writes. Each record's `dn` counts as
+one line of a list, even if it's folded or in base64. The preview then also lists the references into
+the branch, which are the other values that are distinguished names, such as a group's members.
+
+    $ printf '%s\n' 'dn: CN=Lee,OU=Sales,DC=com' 'mail: lee@example.com' '' \
+        'dn: CN=VPN,DC=com' 'member: CN=Lee,OU=Sales,DC=com' '' \
+        'dn: CN=Admins,DC=com' 'member: CN=Lee,OU=Field,DC=com' > export.ldif
+
+    $ untangle move 'OU=Sales,DC=com' export.ldif --ldif --to 'OU=Field,DC=com'
+    1 name is affected:
+      line 1: CN=Lee,OU=Sales,DC=com
+           -> CN=Lee,OU=Field,DC=com
+    1 reference is affected:
+      line 5: member: CN=Lee,OU=Sales,DC=com
+           in CN=VPN,DC=com
+           -> CN=Lee,OU=Field,DC=com
+    No collisions.
+    Line 8 already refers to CN=Lee,OU=Field,DC=com, which would be a moved entry.
+
+The last line warns that Lee would inherit someone else's place in Admins. A reference may be stale,
+so it never shows that an entry exists, and reporting one doesn't change the exit code. `move` refuses
+a nonempty `member`, `uniqueMember`, `memberOf` or `manager` that isn't a distinguished name.
+
+An export that has changes other than additions, or whose search says that it didn't finish, is
+refused. That includes one whose last `pagedresults` line still has a cookie, which says that more pages
+remain. Lines have to end in LF or CR LF, and an export with a CR anywhere else is refused too.
+
+## Find duplicates, or draw the tree
+
+`duplicates` groups the names that mean the same entry, and `tree` draws the entries with their
+containers. Both read a list, or with `--ldif` an export, just as `move` does.
+
+    $ untangle duplicates staff.txt
+    /DC=com/OU=Field/CN=Lee
+      line 3: CN=Lee,OU=Field,DC=com
+      line 4: cn=LEE, ou=field, dc=com
+    4 names for 3 entries.
+
+    $ untangle tree staff.txt
+    DC=com
+    ├── OU=Field
+    │   └── CN=Lee
+    └── OU=Sales
+        ├── CN=Doe, Pat
+        └── CN=Lee
+
+## Decode, convert or compare names
+
+`explain` decodes a name, and `to-path` and `to-name` convert between names and paths. `same` says
+whether two names mean the same entry, and `under` whether the first lies under the second.
 
     $ untangle explain 'CN=Doe\, Pat+UID=pd,OU=Sales,DC=example,DC=com'
     name  CN=Doe\, Pat+UID=pd,OU=Sales,DC=example,DC=com
@@ -34,7 +133,7 @@ expected, a path will do too.
 
 With no operand, `to-path` and `to-name` convert each line of standard input.
 
-## Short paths
+### Short paths
 
 `to-name` also reads the short paths that Active Directory's consoles show, and `to-path --short`
 writes them. No other command takes one.
@@ -56,117 +155,6 @@ without a domain of two or more labels gets the usual path.
     example.com/OU=Sales
     example.com/CN=Users/Lee
     /DC=com/CN=Lee
-
-## A list of names
-
-These commands read a UTF-8 file with one name on each line, or standard input if there's no file.
-
-    $ cat staff.txt
-    CN=Doe\, Pat,OU=Sales,DC=com
-    CN=Lee,OU=Sales,DC=com
-    CN=Lee,OU=Field,DC=com
-    cn=LEE, ou=field, dc=com
-
-    $ untangle duplicates staff.txt
-    /DC=com/OU=Field/CN=Lee
-      line 3: CN=Lee,OU=Field,DC=com
-      line 4: cn=LEE, ou=field, dc=com
-    4 names for 3 entries.
-
-    $ untangle tree staff.txt
-    DC=com
-    ├── OU=Field
-    │   └── CN=Lee
-    └── OU=Sales
-        ├── CN=Doe, Pat
-        └── CN=Lee
-
-`move` takes either `--into`, the container to put the branch in, or `--to`, its whole new name.
-A second destination is refused.
-
-    $ untangle move 'OU=Sales,DC=com' staff.txt --into 'OU=Field,DC=com'
-    2 names are affected:
-      line 1: CN=Doe\, Pat,OU=Sales,DC=com
-           -> CN=Doe\, Pat,OU=Sales,OU=Field,DC=com
-      line 2: CN=Lee,OU=Sales,DC=com
-           -> CN=Lee,OU=Sales,OU=Field,DC=com
-    No collisions.
-
-    $ untangle move 'OU=Sales,DC=com' staff.txt --to 'OU=Field,DC=com'
-    2 names are affected:
-      line 1: CN=Doe\, Pat,OU=Sales,DC=com
-           -> CN=Doe\, Pat,OU=Field,DC=com
-      line 2: CN=Lee,OU=Sales,DC=com
-           -> CN=Lee,OU=Field,DC=com
-    2 collisions:
-      OU=Sales,DC=com
-        would land on a container of other names: OU=Field,DC=com
-      CN=Lee,OU=Sales,DC=com
-        would land on line 3: CN=Lee,OU=Field,DC=com
-
-A `--to` of one component moves the branch to the top. That's easy to do by mistake, as with
-`--to OU=Field`, or a path that has lost its first slash. So unless the container is at the top already,
-the preview adds this line, and keeps its exit code:
-
-    The new name has no container, so the branch would leave DC=com. Check that --to is the whole name.
-
-`move` can only see collisions with the entries in the list and their containers. Put nothing but one
-name on each line. A name with a bare tab is refused, so remove any second column, and write a tab in
-a value as `\09`.
-
-## An LDIF export
-
-With `--ldif`, `duplicates`, `tree` and `move` read an export, such as ldapsearch or ldifde writes.
-Each record's `dn` counts as one line of a list, even if it's folded or in base64. An export that has
-changes other than additions, or whose search says that it didn't finish, is refused. That includes
-one whose last `pagedresults` line still has a cookie, which says that more pages remain. Lines have
-to end in LF or CR LF, and an export with a CR anywhere else is refused too.
-
-`move` also lists the references into the branch: the other values that are distinguished names.
-
-    $ cat export.ldif
-    dn: CN=Lee,OU=Sales,DC=com
-    mail: lee@example.com
-
-    dn: CN=VPN,DC=com
-    member: CN=Lee,OU=Sa
-     les,DC=com
-
-    dn:: Q049QWRtaW5zLERDPWNvbQ==
-    member: CN=Lee,OU=Field,DC=com
-
-    $ untangle move 'OU=Sales,DC=com' export.ldif --ldif --to 'OU=Field,DC=com'
-    1 name is affected:
-      line 1: CN=Lee,OU=Sales,DC=com
-           -> CN=Lee,OU=Field,DC=com
-    1 reference is affected:
-      line 5: member: CN=Lee,OU=Sales,DC=com
-           in CN=VPN,DC=com
-           -> CN=Lee,OU=Field,DC=com
-    No collisions.
-    Line 9 already refers to CN=Lee,OU=Field,DC=com, which would be a moved entry.
-
-The last line warns that Lee would inherit someone else's place in Admins. A reference may be stale,
-so it never shows that an entry exists, and reporting one doesn't change the exit code. `move` refuses
-a nonempty `member`, `uniqueMember`, `memberOf` or `manager` that isn't a distinguished name.
-
-## A file that changes
-
-A list or an export is refused if its size or its modification time changes while it's read, since
-pieces of two versions may have been read. Run the command again when the file is finished. One that's
-replaced by a rename is answered from the whole version that was opened, so that's the safe way to
-refresh one.
-
-Standard input is checked too when it's a whole file that's open only for reading, as with `< list`.
-These changes go unseen:
-
-- Any change to what feeds a pipe, named or not, as in `cat list | untangle tree`, or to a standard
-  input that another program has already read part of.
-- One that leaves the size and the time as they were. That can happen within one tick of the disk's
-  clock, by putting the time back as `cp -p` does, through a memory mapping, or on a network disk that
-  reports changes late.
-- One that began before the reading and is paused for all of it. A half-written file is then read as
-  it stands.
 
 ## Exit codes
 
@@ -214,6 +202,33 @@ The exit code is 0 for success or yes, 1 for no or a collision, 2 for input that
   with `<GUID=…>;`. It's only refused in `member`, `uniqueMember`, `memberOf` and `manager`.
 - **Only the references in the export are found.** If the server gave just part of a large group, as
   `member;range=0-1499` shows, the other members aren't listed.
+
+### A file that changes
+
+A list or an export is refused if its size or its modification time changes while it's read, since
+pieces of two versions may have been read. Run the command again when the file is finished. One that's
+replaced by a rename is answered from the whole version that was opened, so that's the safe way to
+refresh one.
+
+Standard input is checked too when it's a whole file that's open only for reading, as with `< list`.
+These changes go unseen:
+
+- Any change to what feeds a pipe, named or not, as in `cat list | untangle tree`, or to a standard
+  input that another program has already read part of.
+- One that leaves the size and the time as they were. That can happen within one tick of the disk's
+  clock, by putting the time back as `cp -p` does, through a memory mapping, or on a network disk that
+  reports changes late.
+- One that began before the reading and is paused for all of it. A half-written file is then read as
+  it stands.
+
+### Size and speed
+
+The whole list is kept in memory. A million names of about 60 bytes take up to 10 seconds and 900 MB.
+Converting them to or from short paths takes about 2 seconds.
+Of an export, only the names and the references that matter to the move are kept. With 200,000 entries
+of ten attributes each, a tree takes about a second, and a move that affects 200,000 references takes
+4 seconds and 500 MB. If all two million values are affected, it takes 15 seconds and 2.3 GB.
+A tree, or a list of collisions, grows with the square of a name's depth.
 
 ## What's proved, and what's tested
 
@@ -294,10 +309,3 @@ These are only tested too:
 - The error messages, and the other exit codes.
 
 Nothing has been compared with a real directory server.
-
-The whole list is kept in memory. A million names of about 60 bytes take up to 10 seconds and 900 MB.
-Converting them to or from short paths takes about 2 seconds.
-Of an export, only the names and the references that matter to the move are kept. With 200,000 entries
-of ten attributes each, a tree takes about a second, and a move that affects 200,000 references takes
-4 seconds and 500 MB. If all two million values are affected, it takes 15 seconds and 2.3 GB.
-A tree, or a list of collisions, grows with the square of a name's depth.
