@@ -232,80 +232,100 @@ A tree, or a list of collisions, grows with the square of a name's depth.
 
 ## What's proved, and what's tested
 
-The rules below are proved for every input, but each for its own step of the work. It's only tested
-that a command passes the right things from one step to the next, and that its report says what was
-found, including the words "No collisions".
+Stet's compiler proves some rules for every input, while tests only try some inputs. In short, it's
+proved that names are read and written without loss, that a move renames just its branch, and that it
+finds every collision among the names that it's given.
 
-- **Reading.** Text with a bare tab or line break in it is never read as a name. Any other is accepted
-  exactly when the grammar in src/grammar.stet says that it's a name, and it's read as that name, with
-  no level, part or byte of a value left out. That covers quoted values, hex escapes, spaces around
-  separators, and paths.
-- **Levels.** A name's comma, or a path's slash, makes a level exactly when it's neither escaped nor
-  quoted.
-- **Writing.** A name or a path that the program writes reads back as exactly the same levels, parts
-  and values, whatever commas, plus signs, slashes, spaces or tabs those values hold. It never has a
-  bare tab.
-- **Short paths.** Apart from text with a bare tab or line break, `to-name` accepts exactly the paths
-  and short paths that the grammar gives. A domain's labels become `DC`s. A level without an attribute
-  becomes an `OU`, or a `CN` if it's the last. What `--short` writes reads back like any other path,
-  except that an attribute may be respelled, as `commonName` becomes `CN`. Only `to-name` reads a short
-  path, and only `to-path --short` writes one.
-- **Matching.** Two names mean the same entry exactly when, at each level, every part of either one
-  matches a part of the other. So the order of the parts that a plus sign joins never matters. Two
-  parts match exactly when they have the same attribute, by any of its listed names, and matching
-  values. Values in printable ASCII match when they differ only in case, or in repeated or outer
-  spaces, and binary values when they have the same bytes. Which other values match is only tested.
-- **Containers.** One entry lies under another exactly when it has more levels, and its outer ones
-  match the other's one whole component at a time.
-- **Renaming.** Of the names that it's given, a move renames exactly the container and those under
-  it. Each gets the container's new name, and keeps its own inner components untouched. A move never
-  merges two entries of the branch. It's refused for going inside itself exactly when it would,
-  whether by `--into` or `--to`.
-- **Collisions.** If a move would give one name to two entries, whether they're listed or are
-  containers of listed ones, a collision is found at that name, and the exit code isn't 0. Each
-  collision that's found is two such entries, and none is found twice.
-- **Lists.** Once `tree`, `duplicates` or `move` has read a name, it takes that name into account. It
-  holds each entry once, with its containers and just its own lines.
-- **Order.** Two parts are compared by attribute, with a shorter one before any that begins with it,
-  and by value only if their attributes match. That the tree is drawn in that order, and which of two
-  values comes first, are only tested.
-- **Exports.** A value is read as the same bytes whether it's text or base64, though only base64 can
-  keep a space at its start. Once a line is recognized as a `dn`, the LDIF reader passes on that line
-  and every other field of its record. That each `dn` then gets into the answer is only tested. The
-  reader refuses every line that still has a CR in it once its ending is off.
-- **References.** A move looks once at each field of an entry, other than its `dn`. The field is
-  affected exactly when its value is a distinguished name at or under the container, and its attribute
-  isn't `distinguishedName` or `entryDN`. It's then renamed as an entry would be. A field is refused as
-  a bad reference exactly when it's a nonempty `member`, `uniqueMember`, `memberOf` or `manager` that
-  isn't a distinguished name.
-- **Refusals.** Once a name, or a line of an export, has been refused, no answer is printed, and the
-  exit code is 2. The same holds once a file is found to have changed, or an export to lack a page.
-  Finding those is only tested.
+Each rule is proved only for its own step of the work. It's only tested that a command passes the right
+things from one step to the next, and that its report says what was found, including the words "No
+collisions". The proofs don't rule out a crash, such as from running out of memory. Nothing has been
+compared with a real directory server.
 
-The proofs don't rule out a crash, such as from running out of memory. That the written text is valid
-UTF-8 is checked on every call, and the program stops if it isn't.
+### Reading and writing names
 
-These are only tested too:
+These rules are proved:
 
-- That the grammar, and what's written, are what RFC 4514 calls for, including which words and numbers
-  can be an attribute.
-- Which characters can be in a domain's label, and that `--short` takes the whole domain and leaves out
-  every attribute that it can. That the other commands refuse a short path.
-- That each operand or nonblank line that's converted gives one line of output, in order.
-- Finding the text in a `#hex` value, and that the listed names and numbers of each attribute are the
-  right ones.
-- Which characters are line breaks, and that the program escapes each one that it writes. A value with
+- Text with a bare tab or line break is never read as a name. Any other text is accepted exactly when
+  the grammar in src/grammar.stet allows it, and is read as that name, with nothing left out.
+- A name's comma, or a path's slash, makes a level exactly when it's neither escaped nor quoted.
+- A name or a path that the program writes has no bare tab, and reads back as exactly the same levels,
+  parts and values. So does a short path, though `commonName`, say, may come back as `CN`.
+- In a short path, the domain's labels become `DC`s. A level without an attribute becomes an `OU`, or a
+  `CN` if it's the last. Only `to-name` reads a short path, and only `to-path --short` writes one.
+
+These are only tested:
+
+- The grammar, and what's written, are what RFC 4514 calls for, including what can be an attribute.
+- The program knows which characters are line breaks, and escapes each one that it writes. A value with
   a line break reads back only if it does.
-- Splitting the input into lines, and skipping blank ones.
-- Joining an export's folded lines and numbering them, recognizing its attributes, and which lines and
-  records are refused or skipped. Exports that are folded and encoded at random are checked to give the
-  same tree, duplicates and collisions as a list of their names.
-- The entry and the text shown for each reference, and the "already refers to" warnings.
-- That every name on the command line is read, and that a second destination is refused.
-- The warning about a `--to` of one component.
-- The order of the tree, and the groups of duplicates. The answers of `same` and `under`, the whole
-  reports of `duplicates` and `move`, and the entries of the tree and their order are compared with those
-  of a simpler program, on generated lists.
-- The error messages, and the other exit codes.
+- A domain's label can have just the right characters. `--short` takes the whole domain, and leaves out
+  every attribute that it can. The other commands refuse a short path.
+- Each operand or nonblank line that's converted gives one line of output, in order.
 
-Nothing has been compared with a real directory server.
+That the written text is valid UTF-8 is checked on every call, and the program stops if it isn't.
+
+### Comparing names
+
+These rules are proved:
+
+- Two names mean the same entry exactly when, at each level, every part of either one matches a part of
+  the other. So the order of the parts that a plus sign joins never matters.
+- Two parts match exactly when they have the same attribute, by any of its listed names, and matching
+  values. Values in printable ASCII match when they differ only in case, or in repeated or outer spaces.
+  Binary values match when they have the same bytes.
+- One entry lies under another exactly when it has more levels, and its outer ones match the other's,
+  one whole component at a time.
+- Parts sort by attribute, with a shorter one before any that begins with it, and then by value.
+
+It's only tested which other values match, which of two values comes first, and that the tree is drawn
+in that order. So is finding the text in a `#hex` value, and that each attribute's listed names and
+numbers are the right ones.
+
+### Moving a branch
+
+These rules are proved:
+
+- Of the names that it's given, a move renames exactly the container and those under it. Each gets the
+  container's new name, and keeps its own inner components. No two entries of the branch are merged.
+- A move is refused for going inside itself exactly when it would.
+- If a move would give one name to two entries, whether they're listed or are containers of listed
+  ones, a collision is found at that name, and the exit code isn't 0. Each collision that's found is two
+  such entries, and none is found twice.
+- A move looks once at each field of an exported entry, other than its `dn`. It renames the value, as
+  it would an entry, exactly when that's a distinguished name at or under the container, and the
+  attribute isn't `distinguishedName` or `entryDN`.
+- A field is refused as a bad reference exactly when it's a nonempty `member`, `uniqueMember`,
+  `memberOf` or `manager` that isn't a distinguished name.
+
+The warnings are only tested, and so are the entry and the text that are shown for each reference.
+
+### Reading lists and exports
+
+These rules are proved:
+
+- Once `tree`, `duplicates` or `move` has read a name, it takes that name into account. It holds each
+  entry once, with its containers and just its own lines.
+- An export's value is read as the same bytes whether it's text or base64, though only base64 can keep
+  a space at its start.
+- Once a line is recognized as a `dn`, the LDIF reader passes on that line and every other field of its
+  record. It refuses every line that still has a CR in it once its ending is off.
+- Once a name or a line has been refused, no answer is printed, and the exit code is 2. The same holds
+  once a file is found to have changed, or an export to lack a page.
+
+These are only tested:
+
+- The input is split into lines and numbered, blank ones are skipped, and folded ones are joined.
+- An export's attributes are recognized, the right lines and records are refused or skipped, and each
+  `dn` gets into the answer.
+- A changed file or a missing page is found.
+- Every name on the command line is read, and a second destination is refused.
+- The groups of duplicates, the error messages and the other exit codes are right.
+
+### How it's tested
+
+The tests in src/command_tests run whole commands. On generated lists, they compare the answers of
+`same`, `under`, `duplicates`, `tree` and `move` with those of a simpler program. They also check that
+exports that are folded and encoded at random give the same tree, duplicates and collisions as a list of
+their names. The scripts in test/ try the built program on large inputs, and on real files that change.
+
+To check it all, run `stet prove --thorough`, and then `stet test --thorough --scripts`.
