@@ -250,6 +250,8 @@ These rules are proved:
 - A name's comma, or a path's slash, makes a level exactly when it's neither escaped nor quoted.
 - A name or a path that the program writes has no bare tab, and reads back as exactly the same levels,
   parts and values. So does a short path, though `commonName`, say, may come back as `CN`.
+- Apart from text with a bare tab or line break, `to-name` accepts exactly the paths and short paths
+  that the grammar allows.
 - In a short path, the domain's labels become `DC`s. A level without an attribute becomes an `OU`, or a
   `CN` if it's the last. Only `to-name` reads a short path, and only `to-path --short` writes one.
 
